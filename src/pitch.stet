@@ -1,0 +1,24 @@
+// Frequencies, and the logarithmic scale on which intervals are measured.
+import ./libm { Libm }
+
+pub type Hertz = F64 where it > 0.0 and it.is_finite()
+
+// A pitch, or the distance between two, in thousandths of a cent. An octave has 1,200 cents. That's
+// far finer than any measurement, and unlike floats, whole numbers add and subtract exactly.
+pub type Millicents = Int
+
+pub const cent: Millicents = 1000
+const cents_per_octave = 1200.0
+
+// A distance above 1 Hz. Every positive F64 is within 1,075 octaves of that, so all of them fit.
+pub type Pitch = Millicents where -1_300_000_000 <= it <= 1_300_000_000
+
+pub fn pitches_of(frequencies: [Hertz]) -> List<Pitch> {
+  claim result.size == frequencies.size
+
+  Libm.log2(frequencies.map(hertz => F64(hertz))).map(octaves => {
+    millicents = (octaves * cents_per_octave * F64(cent)).round().to_int()
+      else panic("the logarithm of a frequency is finite")
+    Pitch.of(millicents) else panic("a frequency is within 1,075 octaves of 1 Hz")
+  })
+}

@@ -1,0 +1,100 @@
+// Reads one performance from a table that has a row for each chord, and a column for each voice.
+import csv
+import ./pitch { Hertz, Pitch }
+
+pub type Voice = bass | middle | top
+
+pub data Note { hertz: Hertz, pitch: Pitch }
+
+// `notes` is in the order of Voice, and has none for a voice that was silent or wasn't measured.
+pub data Chord { line: Size, label: Text, notes: [Note?; 3] }
+
+pub data Recording { name: Text, chords: List<Chord> }
+
+pub fn Chord.note(self, voice: Voice) -> Note? { @notes[Int(voice)] }
+
+pub type ReadError =
+  | bad_table(csv.ParseError)
+  | missing_column(Voice)
+  | bad_frequency(line: Size, voice: Voice, cell: Text)
+
+pub fn ReadError.message(self) -> Text {
+  match self {
+    :bad_table(error) => "line {error.line}: {error.kind.message()}"
+    :missing_column(voice) =>
+      "there's no column named {voice.name}. The first row has to name bass, middle and top"
+    :bad_frequency(line, voice, cell) =>
+      "line {line}: the {voice.name} has \"{cell}\", which isn't a frequency in hertz"
+  }
+}
+
+pub fn Recording.parse(name: Str, text: Str) -> Recording {
+  rows = read_rows(text) catch csv.ParseError(error) { fail ReadError.bad_table(error) }
+  Recording { name, chords: with_pitches(rows) }
+}
+
+type Row { line: Size, label: Text, frequencies: [Hertz?; 3] }
+
+fn read_rows(text: Str) -> List<Row> {
+  separator = csv.guess_separator(text)
+  var reader = csv.named_reader(text, separator)
+  reader.rename_columns(name => name.trim().lower_ascii())
+  for voice in Voice.all {
+    if not reader.names.has(voice.name) { fail ReadError.missing_column(voice) }
+  }
+
+  var rows = List<Row>()
+  while reader.next() {
+    var frequencies: [Hertz?; 3] = [none, none, none]
+    for voice in Voice.all {
+      cell = reader.get(voice.name) else panic("each voice has a column")
+      frequencies[Int(voice)] = parse_frequency(
+        cell,
+        has_decimal_commas: separator == ';',
+      ) catch _ {
+        fail ReadError.bad_frequency(reader.line, voice, cell)
+      }
+    }
+
+    label = reader.get("label") else ""
+    rows.push(Row { line: reader.line, label: label.trim(), frequencies })
+  }
+
+  rows
+}
+
+type NotAFrequency {}
+
+// What people, spreadsheets and pitch trackers write where there's no pitch. Some also write 0.
+const silence_marks: List<Text> = ["", "-", "na", "nan", "--undefined--"]
+
+// Returns none for a silent voice.
+fn parse_frequency(cell: Str, has_decimal_commas: Bool) -> Hertz? {
+  text = cell.trim().lower_ascii()
+  if silence_marks.has(text) { return none }
+
+  digits = if has_decimal_commas { text.replace(",", ".") } else { text }
+  number = digits.to_float() else fail NotAFrequency {}
+  if number == 0.0 { return none }
+
+  hertz = Hertz.of(number) else fail NotAFrequency {}
+  hertz
+}
+
+// Finds all of the pitches in one call to the C library.
+fn with_pitches(rows: [Row]) -> List<Chord> {
+  pitches = pitch.pitches_of(rows.flat_map(row => row.frequencies.filter_map(hertz => hertz)))
+  var chords = List<Chord>(), used = 0
+  for row in rows {
+    var notes: [Note?; 3] = [none, none, none]
+    for at, frequency in row.frequencies {
+      hertz = frequency else continue
+      notes[at] = Note { hertz, pitch: pitches[used] }
+      used += 1
+    }
+
+    chords.push(Chord { line: row.line, label: row.label, notes })
+  }
+
+  chords
+}

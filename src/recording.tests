@@ -1,0 +1,57 @@
+fn frequencies_in(text: Str) -> List<List<F64>> {
+  Recording.parse("song", text).chords
+    .map(chord => chord.notes.map(note => F64(note?.hertz else -1.0)))
+}
+
+fn refusal_of(text: Str) -> Text {
+  _ = Recording.parse("song", text) catch error { return error.message() }
+  "accepted"
+}
+
+test "a chord has its line, its label and a pitch for each voice that sang" {
+  song = Recording.parse("song", "label,bass,middle,top\n0:01,128,,256\n\n amen ,0,512,192\n")
+  low = Note { hertz: 128.0, pitch: 8_400_000 }
+  fifth = Note { hertz: 192.0, pitch: 9_101_955 }
+  octave = Note { hertz: 256.0, pitch: 9_600_000 }
+  high = Note { hertz: 512.0, pitch: 10_800_000 }
+  expect song.chords == [
+    Chord { line: 2, label: "0:01", notes: [low, none, octave] },
+    Chord { line: 4, label: "amen", notes: [none, high, fifth] },
+  ]
+}
+
+test "columns are found by name, and others are ignored" {
+  expect frequencies_in("\u{feff}Top, words, MIDDLE, Bass\r\n300, la, 250, 200.5\r\n")
+    == [[200.5, 250.0, 300.0]]
+}
+
+test "tabs separate cells too, and so do semicolons, which allow a decimal comma" {
+  expect frequencies_in("bass\tmiddle\ttop\n200.5\t250\t300\n") == [[200.5, 250.0, 300.0]]
+  expect frequencies_in("bass;middle;top\n200,5;250.5;300\n") == [[200.5, 250.5, 300.0]]
+}
+
+test "a silent voice has no note" {
+  mark = each("", " ", "-", "0", "0.000", "NA", "NaN", "--undefined--")
+  expect frequencies_in("bass,middle,top\n200,{mark},300\n") == [[200.0, -1.0, 300.0]]
+}
+
+test "a cell that isn't a frequency is refused, with its place" {
+  cell = each("A3", "-220", "inf", "1e999", "220 Hz", "2.2.0", "1,046")
+  expect refusal_of("bass\tmiddle\ttop\n200\t250\t300\n200\t{cell}\t300\n")
+    == "line 3: the middle has \"{cell}\", which isn't a frequency in hertz"
+}
+
+test "a table of the wrong shape is refused" {
+  expect refusal_of("bass,middle\n200,250\n").starts_with("there's no column named top.")
+  expect refusal_of("200,250,300\n").starts_with("there's no column named bass.")
+  expect refusal_of("").starts_with("there's no column named bass.")
+  expect refusal_of("bass,middle,top\n200,250\n").starts_with("line 2: ")
+  expect refusal_of("bass,middle,top\n200,5,250,300\n").starts_with("line 2: ")
+  expect refusal_of("bass,middle,top,Top\n").starts_with("line 1: ")
+}
+
+test "any frequencies read back as they were written" (rows: List<(Hertz, Hertz, Hertz)>) {
+  lines = rows.map(((bass, middle, top)) => "{bass},{middle},{top}\n")
+  expect frequencies_in("bass,middle,top\n{lines.join("")}")
+    == rows.map(((bass, middle, top)) => copy [F64(bass), F64(middle), F64(top)][..])
+}
