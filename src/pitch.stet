@@ -22,3 +22,7 @@ pub fn pitches_of(frequencies: [Hertz]) -> List<Pitch> {
     Pitch.of(millicents) else panic("a frequency is within 1,075 octaves of 1 Hz")
   })
 }
+
+pub fn in_cents(distance: Millicents) -> F64 { F64(distance) / F64(cent) }
+
+pub fn nearest_cent(distance: Millicents) -> Int { (distance + cent / 2).floor_div(cent) }

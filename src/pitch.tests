@@ -5,3 +5,6 @@ test "an octave is 1,200 cents, and a pure fifth is 701.955" {
 test "the lowest and highest frequencies have a pitch" {
   expect pitches_of([5e-324, F64.max_value()]) == [-1_288_800_000, 1_228_800_000]
 }
+
+expect in_cents(701_955) == 701.955
+expect [-501, -500, 499, 500].map(nearest_cent) == [-1, 0, 0, 1]

@@ -1,0 +1,97 @@
+// Describes a histogram of intervals as bell curves over an even background of stray notes, and
+// fits that by expectation-maximization. Every distance here is in cents.
+import math { tau }
+import ./histogram { Histogram }
+import ./libm { Libm }
+
+// Without a floor, a bell could shrink onto one repeated value, and look infinitely likely. This
+// one also smooths over the 10-cent steps in which many pitch trackers answer.
+pub const min_spread = 5.0
+
+// Beyond this many spreads, a bell is under a fifty-millionth of its height, so fitting skips it.
+const reach_in_spreads = 6.0
+
+// A round that explains the intervals better by less than this many bits ends a fit.
+const settled_bits = 0.01
+
+const octave = 1200.0
+
+// A normal curve. `share` is the fraction of all intervals that it accounts for.
+pub data Bell { center: F64, spread: F64, share: F64 }
+
+// The background has the share that the bells leave, spread evenly from unison up to `range`.
+pub data Mixture { bells: List<Bell>, range: F64 }
+
+// `bits` is minus the log2 of the likelihood of the intervals, so a better fit has fewer.
+pub data Fit { mixture: Mixture, bits: F64 }
+
+// The fraction of all intervals, per cent, that this bell expects at each point.
+pub fn Bell.densities(self, points: [F64]) -> List<F64> {
+  peak = @share / (@spread * tau.sqrt())
+  exponents = points.map(cents => -0.5 * ((cents - @center) / @spread).powi(2))
+  Libm.exp(exponents).map(height => peak * height)
+}
+
+pub fn Mixture.background_only(histogram: Histogram) -> Mixture {
+  Mixture { bells: [], range: max(octave, histogram.cents.last() else octave) }
+}
+
+pub fn Mixture.background_density(self) -> F64 { (1.0 - @bells.sum(bell => bell.share)) / @range }
+
+// Improves a first guess until it settles, or for at most `max_rounds`.
+pub fn fit(histogram: Histogram, take guess: Mixture, max_rounds: Int) -> Fit {
+  var (best, next) = improve(histogram, guess)
+  for _ in 0..max_rounds {
+    (tried, following) = improve(histogram, next)
+    is_settled = (best.bits - tried.bits).abs() < settled_bits
+    best = tried
+    next = following
+    if is_settled { break }
+  }
+
+  best
+}
+
+// One bell's densities in the bins that it reaches, which start at `first_bin`.
+type Footprint { first_bin: Size, densities: List<F64> }
+
+// One round of expectation-maximization. Returns how well `mixture` fits, and the next one to try.
+fn improve(histogram: Histogram, take mixture: Mixture) -> (Fit, Mixture) {
+  footprints = mixture.bells.map(bell => {
+    (first_bin, end) = histogram.bins_near(bell.center, reach_in_spreads * bell.spread)
+    Footprint { first_bin, densities: bell.densities(histogram.cents[first_bin..end]) }
+  })
+
+  var totals = List.filled(histogram.cents.size, mixture.background_density())
+  for footprint in footprints {
+    for at, density in footprint.densities { totals[footprint.first_bin + at] += density }
+  }
+
+  var bits = 0.0
+  for bin, log in Libm.log2(totals) { bits -= histogram.counts[bin] * log }
+
+  bells = footprints.filter_map(footprint => refitted_bell(histogram, footprint, totals))
+  next = Mixture { bells, range: mixture.range }
+  (Fit { mixture, bits }, next)
+}
+
+// The bell that best fits a footprint's part of each bin, or none if that's almost nothing.
+fn refitted_bell(histogram: Histogram, footprint: Footprint, totals: [F64]) -> Bell? {
+  var count = 0.0, sum = 0.0, sum_of_squares = 0.0
+  for at, density in footprint.densities {
+    bin = footprint.first_bin + at
+    part = histogram.counts[bin] * density / totals[bin]
+    count += part
+    sum += part * histogram.cents[bin]
+    sum_of_squares += part * histogram.cents[bin].powi(2)
+  }
+
+  if count < 0.5 { return none }
+
+  center = sum / count
+  variance = sum_of_squares / count - center.powi(2)
+  spread = max(variance, min_spread.powi(2)).sqrt()
+
+  // The background keeps the share of one more interval, so that no size is ever impossible.
+  Bell { center, spread, share: count / (histogram.total + 1.0) }
+}
