@@ -14,6 +14,9 @@ const reach_in_spreads = 6.0
 // A round that explains the intervals better by less than this many bits ends a fit.
 const settled_bits = 0.01
 
+// A bell has to account for more than two intervals, since any one or two would fit a bell.
+const min_count = 2.0
+
 const octave = 1200.0
 
 // A normal curve. `share` is the fraction of all intervals that it accounts for.
@@ -32,11 +35,28 @@ pub fn Bell.densities(self, points: [F64]) -> List<F64> {
   Libm.exp(exponents).map(height => peak * height)
 }
 
+// The chance that one of this bell's own intervals is above each point.
+pub fn Bell.chances_above(self, points: [F64]) -> List<F64> {
+  width = @spread * F64(2.0).sqrt()
+  Libm.erfc(points.map(cents => (cents - @center) / width)).map(tails => tails / 2.0)
+}
+
 pub fn Mixture.background_only(histogram: Histogram) -> Mixture {
   Mixture { bells: [], range: max(octave, histogram.cents.last() else octave) }
 }
 
 pub fn Mixture.background_density(self) -> F64 { (1.0 - @bells.sum(bell => bell.share)) / @range }
+
+// The fraction of all intervals that the mixture expects above each point.
+pub fn Mixture.shares_above(self, points: [F64]) -> List<F64> {
+  background = @background_density()
+  var shares = points.map(cents => background * (@range - cents.clamp(0.0, @range)))
+  for bell in @bells {
+    for at, chance in bell.chances_above(points) { shares[at] += bell.share * chance }
+  }
+
+  shares
+}
 
 // Improves a first guess until it settles, or for at most `max_rounds`.
 pub fn fit(histogram: Histogram, take guess: Mixture, max_rounds: Int) -> Fit {
@@ -75,7 +95,7 @@ fn improve(histogram: Histogram, take mixture: Mixture) -> (Fit, Mixture) {
   (Fit { mixture, bits }, next)
 }
 
-// The bell that best fits a footprint's part of each bin, or none if that's almost nothing.
+// The bell that best fits a footprint's part of each bin, or none if that's too little.
 fn refitted_bell(histogram: Histogram, footprint: Footprint, totals: [F64]) -> Bell? {
   var count = 0.0, sum = 0.0, sum_of_squares = 0.0
   for at, density in footprint.densities {
@@ -86,7 +106,7 @@ fn refitted_bell(histogram: Histogram, footprint: Footprint, totals: [F64]) -> B
     sum_of_squares += part * histogram.cents[bin].powi(2)
   }
 
-  if count < 0.5 { return none }
+  if count < min_count { return none }
 
   center = sum / count
   variance = sum_of_squares / count - center.powi(2)

@@ -35,3 +35,10 @@ test "the bits agree with a plain likelihood of the unbinned intervals" {
 
   expect (result.bits - plain_bits).abs() < 0.05
 }
+
+test "the share above a point counts both the bells and the background" {
+  shares = guess_at([600.0]).shares_above([0.0, 600.0, 630.0, 1500.0])
+  for at, expected in [1.0, 0.5, 0.3 * 0.158655 + 0.7 * 570.0 / 1200.0, 0.0] {
+    expect (shares[at] - expected).abs() < 1e-6
+  }
+}
