@@ -1,0 +1,112 @@
+// Decides which peak of the fitted mixture each interval belongs to, if any.
+//
+// A cluster is a peak, and not a bell. Singing is seldom exactly bell-shaped, so with enough
+// evidence one lopsided or long-tailed habit is fitted by several bells, which make one peak.
+import ./histogram { Histogram }
+import ./mixture { Bell, Mixture }
+import ./pitch { Millicents }
+import ./selection
+
+// Two bells are apart if the curve between them dips below this fraction of the lower end. For two
+// bells of the same size, that takes a distance of about 2.7 spreads.
+const valley_depth = 0.8
+const valley_samples = 32
+
+// An interval is an outlier if a peak's own intervals are that far out less often than this.
+const outlier_chance = 0.001
+
+// For each size, returns the number of its peak, counting from the lowest, or none for a stray.
+// A peak whose spread is above `max_spread` cents is only scatter, so its intervals are strays.
+pub fn label(sizes: [Millicents], max_spread: F64) -> List<Size?> {
+  claim result.size == sizes.size
+
+  histogram = Histogram.of(sizes)
+  labels = label_points(selection.best_mixture(histogram), max_spread, histogram.cents)
+  sizes.map(size => labels[histogram.bin_of(size) else panic("every size has a bin")])
+}
+
+// Its tallest bell comes first.
+type Peak { bells: List<Bell> }
+
+fn label_points(fitted: Mixture, max_spread: F64, points: [F64]) -> List<Size?> {
+  narrow_bells = fitted.bells.filter(bell => bell.spread <= max_spread)
+  all_peaks = join_into_peaks(narrow_bells)
+  peaks = all_peaks.filter(peak => peak.spread() <= max_spread).sorted_by(peak => peak.center())
+  scatter = fitted.bells.filter(bell => bell.spread > max_spread)
+    + all_peaks.filter(peak => peak.spread() > max_spread).flat_map(peak => peak.bells)
+
+  // A peak has to explain a point better than the scatter and the background do together.
+  background = fitted.background_density()
+  var to_beat = summed_densities(scatter, points).map(density => density + background)
+  var labels = List<Size?>.filled(points.size, none)
+  for number, peak in peaks {
+    chances = peak.chances_further_out(points)
+    for at, density in summed_densities(peak.bells, points) {
+      if density > to_beat[at] and chances[at] >= outlier_chance {
+        to_beat[at] = density
+        labels[at] = number
+      }
+    }
+  }
+
+  labels
+}
+
+// From the tallest down, each bell joins the nearest peak that no valley parts it from.
+fn join_into_peaks(bells: [Bell]) -> List<Peak> {
+  heights = summed_densities(bells, bells.map(bell => bell.center))
+  tallest_first = List.filled_by(bells.size, at => at).sorted_by(at => -heights[at])
+  var peaks = List<Peak>()
+  for at in tallest_first {
+    bell = bells[at]
+    nearest = List
+      .filled_by(peaks.size, number => number)
+      .filter(number => not has_valley(bells, bell.center, peaks[number].summit()))
+      .min_by(number => (peaks[number].summit() - bell.center).abs())
+    match nearest {
+      some(number) => peaks[number].bells.push(bell)
+      none => peaks.push(Peak { bells: [bell] })
+    }
+  }
+
+  peaks
+}
+
+fn has_valley(bells: [Bell], from: F64, to: F64) -> Bool {
+  step = (to - from) / F64(valley_samples)
+  curve = summed_densities(bells, List.filled_by(valley_samples + 1, i => from + step * F64(i)))
+  lower_end = min(curve[0], curve[valley_samples])
+  curve.any(height => height < valley_depth * lower_end)
+}
+
+fn summed_densities(bells: [Bell], points: [F64]) -> List<F64> {
+  var sums = List.filled(points.size, 0.0)
+  for bell in bells {
+    for at, density in bell.densities(points) { sums[at] += density }
+  }
+
+  sums
+}
+
+fn Peak.summit(self) -> F64 { @bells[0].center }
+
+fn Peak.share(self) -> F64 { @bells.sum(bell => bell.share) }
+
+fn Peak.center(self) -> F64 { @bells.sum(bell => bell.share * bell.center) / @share() }
+
+fn Peak.spread(self) -> F64 {
+  center = @center()
+  squares = @bells.sum(bell => bell.share * (bell.spread.powi(2) + (bell.center - center).powi(2)))
+  (squares / @share()).sqrt()
+}
+
+// The chance that one of the peak's own intervals is further out than each point, on either side.
+fn Peak.chances_further_out(self, points: [F64]) -> List<F64> {
+  share = @share()
+  var above = List.filled(points.size, 0.0)
+  for bell in @bells {
+    for at, chance in bell.chances_above(points) { above[at] += chance * bell.share / share }
+  }
+
+  above.map(chance => 2.0 * min(chance, 1.0 - chance))
+}

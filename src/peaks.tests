@@ -1,0 +1,54 @@
+import ./synthetic { source }
+
+// Each bell is a center, a spread and a share. A stray's label is -1.
+fn labels_under(bells: [(F64, F64, F64)], points: [F64]) -> List<Int> {
+  fitted = Mixture {
+    bells: bells.map(((center, spread, share)) => Bell { center, spread, share }),
+    range: 1200.0,
+  }
+
+  label_points(fitted, 50.0, points).map(number => Int(number else -1))
+}
+
+fn peaks_among(sizes: [Int]) -> Int { Set.of(label(sizes, 50.0).filter_map(number => number)).size }
+
+test "a point goes to the likeliest peak, and peaks are numbered from the lowest" {
+  bells = [(386.0, 15.0, 0.6), (316.0, 15.0, 0.39)]
+  expect labels_under(bells, [300.0, 345.0, 355.0, 400.0, 550.0]) == [0, 0, 1, 1, -1]
+}
+
+test "a point more than 3.29 spreads out is a stray, even with almost no background" {
+  expect labels_under([(700.0, 10.0, 0.999999)], [667.0, 667.2, 732.8, 733.0]) == [-1, 0, 0, -1]
+}
+
+test "a point that the background explains better is a stray" {
+  expect labels_under([(700.0, 10.0, 0.1)], [700.0, 725.0]) == [0, -1]
+}
+
+test "bells with no valley between them are one peak" {
+  expect labels_under([(340.0, 10.0, 0.5), (362.0, 20.0, 0.49)], [335.0, 380.0]) == [0, 0]
+}
+
+test "a low bell between two peaks doesn't join them" {
+  bells = [(300.0, 10.0, 0.4), (350.0, 45.0, 0.19), (400.0, 10.0, 0.4)]
+  expect labels_under(bells, [300.0, 400.0]) == [0, 1]
+}
+
+test "a wide bell, or a wide plateau of narrow ones, is only scatter" {
+  expect labels_under([(400.0, 90.0, 0.7), (700.0, 8.0, 0.29)], [400.0, 700.0]) == [-1, 0]
+  plateau = [(300.0, 35.0, 0.33), (370.0, 35.0, 0.33), (440.0, 35.0, 0.33)]
+  expect labels_under(plateau, [300.0, 370.0, 440.0]) == [-1, -1, -1]
+}
+
+test "many unisons are one peak, though they're only half a bell" {
+  expect peaks_among(synthetic.sizes(each(0..3), [source(0.0, 20.0, 3000)])) == 1
+}
+
+test "a tracker's 10-cent steps aren't peaks" {
+  sizes = synthetic.sizes(each(0..3), [source(347.0, 20.0, 3000)])
+  expect peaks_among(sizes.map(size => (size + 5000) / 10_000 * 10_000)) == 1
+}
+
+test "aimless singing has no peaks" {
+  expect peaks_among(synthetic.sizes(each(0..3), [source(500.0, 150.0, 300)])) == 0
+}
