@@ -1,5 +1,5 @@
 // Gathers the intervals into clusters, and decides which clusters count as habits.
-import ./intervals { Interval }
+import ./intervals { Interval, Pair }
 import ./peaks
 import ./pitch { Millicents }
 
@@ -23,6 +23,12 @@ pub fn Cluster.spread(self) -> F64 {
   if @members.size == 1 { return 0.0 }
   squares = @members.sum(member => pitch.in_cents(member.size - @center).powi(2))
   (squares / F64(@members.size - 1)).sqrt()
+}
+
+// The part of the cluster that one pair of voices sang, if they sang any.
+pub fn Cluster.sung_by(self, pair: Pair) -> Cluster? {
+  members = @members.filter(member => member.pair == pair)
+  if members.is_empty() { none } else { Cluster.of(members) }
 }
 
 // A chord is one example, even if two of its intervals are in the cluster.

@@ -1,4 +1,4 @@
-import ./intervals { Pair, Place }
+import ./intervals { Place }
 import ./synthetic { source }
 
 fn sung_in(chord: Size, size: Millicents, pair: Pair = :bass_middle) -> Interval {

@@ -1,0 +1,112 @@
+// These tests run the real main, with the real C library, on a simulated machine.
+import server/scenarios { CommandResult, run_command }
+
+// Four stacks of neutral thirds, three fourths, one stray and a solo.
+const song = """
+  label,bass,middle,top
+  a,180,220,270
+  b,180,221,270.5
+  c,160,196,239.5
+  d,160,195.5,240
+  ,150,200,
+  ,150,200.5,
+  ,150,199.5,
+  slip,150,,265
+  ,,,300
+  """
+
+const song_report = """
+  Read 9 chords in 1 recording.
+  The evidence supports 3 clusters. A habit needs 4 example chords.
+  Usable intervals: 16. In habits: 12. In rare clusters: 3. Unassigned: 1.
+  Sizes are in cents, where an octave is 1200. A spread is a standard deviation.
+
+  TUNING HABITS
+           cents  spread  chords  bass-middle  middle-top  bass-top
+  habit 1  350.9     3.7       4  350.2 (4)    351.6 (4)   -
+  habit 2  701.9     2.8       4  -            -           701.9 (4)
+
+  RARE CLUSTERS, WITH TOO FEW EXAMPLES TO TEACH
+          cents  spread  chords  bass-middle  middle-top  bass-top
+  rare 1  498.0     4.3       3  498.0 (3)    -           -
+
+  UNASSIGNED INTERVALS
+  chord          voices    cents
+  song:9 (slip)  bass-top  985.2
+
+  """
+
+fn with_files(files: [(Str, [u8])], scene: fn()) {
+  scenarios.run(main, autostart: false, files: files, scene)
+}
+
+fn refusal(message: Str) -> CommandResult {
+  CommandResult { exit_code: 1, stderr: "choir-intervals: {message}\n" }
+}
+
+test "a whole report" with scenarios {
+  with_files([("song", song)], () => {
+    expect run_command("--min-examples 4 song") == CommandResult { stdout: song_report }
+  })
+}
+
+test "the director's requirements decide what's a habit" with scenarios {
+  with_files([("song", song)], () => {
+    expect run_command("song").stdout.contains("TUNING HABITS\nNone.\n")
+    expect run_command("--min-examples 5 song").stdout
+      .contains("In habits: 0. In rare clusters: 15.")
+    expect run_command("--min-examples 3 song").stdout
+      .contains("In habits: 15. In rare clusters: 0.")
+  })
+}
+
+test "loose singing is a cluster only if the director allows its spread" with scenarios {
+  rows = List.filled_by(60, i => "200,{245 + (i % 6) + (i / 6)},\n").join("")
+  with_files([("loose", "bass,middle,top\n{rows}")], () => {
+    expect run_command("loose").stdout.contains("supports 1 cluster.")
+    expect run_command("--max-spread 15 loose").stdout.contains("Unassigned: 60.")
+  })
+}
+
+test "recordings pool their evidence" with scenarios {
+  with_files([("one", song), ("two", song)], () => {
+    printed = run_command("one two").stdout
+    expect printed.contains("habit 2  701.9     2.6       8")
+    expect printed.contains("one:9 (slip)") and printed.contains("two:9 (slip)")
+  })
+}
+
+test "a recording with no usable interval has an empty report" with scenarios {
+  with_files([("song", "bass,middle,top\n{each("", "110,,\n")}")], () => {
+    result = run_command("song")
+    expect result.exit_code == 0 and result.stdout.contains("Usable intervals: 0.")
+  })
+}
+
+test "a label can't send control codes to the terminal" with scenarios {
+  with_files([("song", "label,bass,middle,top\n\"a\u{1b}[2J\nb\",100,200,\n")], () => {
+    expect run_command("song").stdout.contains("song:2 (a\u{fffd}[2J\u{fffd}b)")
+  })
+}
+
+test "bad input is refused, and nothing is reported" with scenarios {
+  files: [(Str, [u8])] = [
+    ("song", song),
+    ("typo", "bass,middle,top\n100,2o0,300\n"),
+    ("binary", [0xff]),
+  ]
+  with_files(files, () => {
+    expect run_command("song typo")
+      == refusal("typo: line 2: the middle has \"2o0\", which isn't a frequency in hertz")
+    expect run_command("song nope") == refusal("nope: no such file or folder")
+    expect run_command("song ./song") == refusal("./song is the same file as song")
+    expect run_command("binary") == refusal("binary: it isn't UTF-8 text")
+  })
+}
+
+test "a wrong command line exits with 2" with scenarios {
+  with_files([("song", song)], () => {
+    result = run_command(each("", "--min-examples 0 song", "--max-spread 4 song", "--snap song"))
+    expect result.exit_code == 2 and result.stdout == ""
+  })
+}
