@@ -21,3 +21,27 @@ pub fn sizes(seed: Int, sources: [Source], strays: Size = 0) -> List<Millicents>
   for _ in 0..strays { drawn.push(1200.0 * rng.float()) }
   drawn.map(millicents)
 }
+
+// A song in a scale of equal steps, as rows of bass, middle and top in cents above 110 Hz. The bass
+// wanders by step, under a stack of two thirds. Each note is off by about `error` cents.
+pub fn song(seed: Int, chords: Size, step: F64, error: F64) -> List<List<F64>> {
+  var rng = random.new(seed), rows = List<List<F64>>(), degree = 2
+  for _ in 0..chords {
+    degree = (degree + rng.between(-1, 1)).clamp(0, 4)
+    rows.push([0, 2, 4].map(above => F64(degree + above) * step + error * rng.normal()))
+  }
+
+  rows
+}
+
+// Moves each voice of each chord by `cents(position, voice)`. A position goes from 0 up to 1.
+pub fn bent(rows: [List<F64>], cents: fn(F64, Int) -> F64) -> List<List<F64>> {
+  List.filled_by(rows.size, at => {
+    List.filled_by(3, voice => rows[at][voice] + cents(F64(at) / F64(rows.size), voice))
+  })
+}
+
+pub fn as_table(rows: [List<F64>]) -> Text {
+  lines = rows.map(row => row.map(cents => "{110.0 * (cents / 1200.0).exp2()}").join(","))
+  "bass,middle,top\n{lines.join("\n")}\n"
+}

@@ -1,0 +1,146 @@
+// Estimates how far the whole choir has sunk or risen since a performance began.
+//
+// No scale is assumed. A singer comes back to the same few notes, so each passage is slid up and
+// down until it best matches what that voice sang before. Pitches here are in whole cents.
+import ./libm { Libm }
+import ./pitch
+import ./recording { Chord, Voice }
+
+// Enough notes to average out their errors, and too few for much drift among them.
+const chords_per_passage = 8
+
+// A larger move from one passage to the next can't be told from a move to another note.
+const max_step = 50
+
+// A note is remembered as a bell with this spread, since it's never sung quite the same way twice.
+const note_spread = 15.0
+const note_reach = 45
+
+// A voice has to come back to known notes this often in a passage. A note that was sung once
+// before, two spreads away, is just familiar enough.
+const min_returns = 3
+const min_familiarity = 0.135
+
+// The chords from `start` up to `end`. `drift` is from the opening passage, and is negative if the
+// choir is flat. It's none if too few notes came back to tell.
+pub data Passage { start: Size, end: Size, drift: Int? }
+
+// Divides a performance into passages, and returns them in order.
+pub fn track(chords: [Chord]) -> List<Passage> {
+  count = min(chords.size, max(2, chords.size / chords_per_passage))
+
+  // The choir also drifts within a passage, which misleads if the notes that come back are all at
+  // one end of it. So a first look finds how fast it's drifting, and the second allows for that.
+  rough = follow(chords, List.filled(count, 0.0))
+  follow(chords, List.filled_by(count, number => slope_around(rough, number)))
+}
+
+// Measures one passage for each slope, which is its own drift in cents per chord.
+fn follow(chords: [Chord], slopes: [F64]) -> List<Passage> {
+  bell = note_bell()
+  var memories = Voice.all.map(_ => Memory {}), passages = List<Passage>(), latest = 0
+  for number, slope in slopes {
+    start = number * chords.size / slopes.size
+    end = (number + 1) * chords.size / slopes.size
+    parts = Voice.all.map(voice => leveled_notes(chords[start..end], voice, slope))
+    votes = List.filled_by(parts.size, voice => memories[voice].best_shift(parts[voice], latest))
+    drift = if number == 0 { some(0) } else { shared_drift(votes, latest) }
+
+    // Where the drift is unknown, the notes still have to be remembered, so it follows the slope.
+    latest = drift else (latest + whole_cents(slope * F64(end - start)))
+    for voice, notes in parts {
+      for note in notes { memories[voice].add(note - latest, bell) }
+    }
+
+    passages.push(Passage { start, end, drift })
+  }
+
+  passages
+}
+
+// The drift in cents per chord across a passage and its neighbors, or 0 if that isn't known.
+fn slope_around(passages: [Passage], number: Size) -> F64 {
+  nearby = passages[max(number - 1, 0)..min(number + 2, passages.size)]
+  known = nearby.filter_map(passage => passage.drift.map(drift => (passage.start, drift)))
+  if known.size < 2 { return 0.0 }
+
+  (first_chord, first_drift) = known[0]
+  (last_chord, last_drift) = known[known.size - 1]
+  F64(last_drift - first_drift) / F64(last_chord - first_chord)
+}
+
+// Takes the middle one of the three voices' shifts, so one singer can't move the whole choir. A
+// voice with no evidence counts as not having moved.
+fn shared_drift(votes: [Int?], latest: Int) -> Int? {
+  require votes.size == 3
+  claim (result is none) == (votes.count(vote => vote is not none) < 2)
+  claim if result is some(drift) and drift != latest {
+    votes.count(
+      vote => vote is some(shift) and if drift > latest { shift >= drift } else { shift <= drift }
+    ) >= 2
+  }
+
+  if votes.count(vote => vote is not none) < 2 { return none }
+  votes.map(vote => vote else latest).sorted()[1]
+}
+
+// One voice's notes in a passage, as they would have been sung at its middle.
+fn leveled_notes(chords: [Chord], voice: Voice, slope: F64) -> List<Int> {
+  middle = F64(chords.size - 1) / 2.0
+  var notes = List<Int>()
+  for at, chord in chords {
+    note = chord.note(voice) else continue
+    notes.push(whole_cents(pitch.in_cents(note.pitch) - slope * (F64(at) - middle)))
+  }
+
+  notes
+}
+
+fn whole_cents(cents: F64) -> Int {
+  cents.round().to_int() else panic("pitches and slopes are small")
+}
+
+// The heights of a note's bell, from `note_reach` cents below it to as far above.
+fn note_bell() -> List<F64> {
+  distances = List.filled_by(2 * note_reach + 1, at => F64(at - note_reach) / note_spread)
+  Libm.exp(distances.map(distance => -0.5 * distance.powi(2)))
+}
+
+// How much one voice has sung near each pitch, with the drift taken out.
+type Memory { heights: Map<Int, F64> = Map() }
+
+fn Memory.add(edit self, note: Int, bell: [F64]) {
+  for at, height in bell {
+    @heights.get_or_insert(note + at - note_reach, 0.0) += height
+  }
+}
+
+fn Memory.familiarity(self, note: Int) -> F64 { @heights.get(note) else 0.0 }
+
+// How well a shift explains these notes as known ones. It's a product, since in a sum the voice's
+// favorite note would drown out the rest. The floor keeps one new note from ruling a shift out.
+fn Memory.likelihood(self, notes: [Int], shift: Int) -> F64 {
+  var product = 1.0
+  for note in notes { product *= min_familiarity + @familiarity(note - shift) }
+  product
+}
+
+// The shift near `latest` that best explains these notes as known ones, if any clearly does.
+fn Memory.best_shift(self, notes: [Int], latest: Int) -> Int? {
+  shifts = List.filled_by(2 * max_step + 1, at => latest - max_step + at)
+  best = shifts.max_by(shift => @likelihood(notes, shift)) else panic("some shifts were tried")
+
+  // A best shift at either end is only the slope of a match that's further away.
+  if (best - latest).abs() == max_step { return none }
+
+  returns = notes.count(note => @familiarity(note - best) >= min_familiarity)
+  if returns < min_returns { return none }
+
+  // A voice that has been everywhere matches at every shift, which shows nothing.
+  overlap = @overlap(notes, best)
+  if shifts.any(shift => @overlap(notes, shift) < overlap / 2.0) { best } else { none }
+}
+
+fn Memory.overlap(self, notes: [Int], shift: Int) -> F64 {
+  notes.sum(note => @familiarity(note - shift))
+}
