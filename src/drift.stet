@@ -35,6 +35,11 @@ pub fn track(chords: [Chord]) -> List<Passage> {
   follow(chords, List.filled_by(count, number => slope_around(rough, number)))
 }
 
+// The drift of the passage that a chord is in, if it's known.
+pub fn at_chord(passages: [Passage], chord: Size) -> Int? {
+  passages[passages.partition_point(passage => passage.end <= chord)].drift
+}
+
 // Measures one passage for each slope, which is its own drift in cents per chord.
 fn follow(chords: [Chord], slopes: [F64]) -> List<Passage> {
   bell = note_bell()

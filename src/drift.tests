@@ -71,6 +71,11 @@ test "passages cover every chord once, in order" {
   expect covered == size
 }
 
+test "a chord has its own passage's drift" {
+  passages = [Passage { start: 0, end: 2, drift: 0 }, Passage { start: 2, end: 4, drift: -9 }]
+  expect [0, 1, 2, 3].map(chord => at_chord(passages, chord)) == [0, 0, -9, -9]
+}
+
 test "two voices can show a drift, and one can't" {
   expect shared_drift([-20, none, -14], -10) == -14
   expect shared_drift([-20, none, none], -10) is none

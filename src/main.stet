@@ -4,11 +4,10 @@
 import cli
 import io
 import system
-import ./intervals
+import ./findings { Findings }
 import ./mixture
 import ./recording { Recording }
 import ./report
-import ./tuning { Tuning }
 
 type Files = List<cli.File> where it.size > 0
 type ExampleCount = Int where it >= 1, "has to be at least 1"
@@ -56,8 +55,8 @@ fn refuse_repeats(files: [cli.File]) {
 fn run(options: Options) {
   refuse_repeats(options.files)
   recordings = options.files.map(file => read_recording(file))
-  found = Tuning.find(intervals.find_all(recordings), options.min_examples, options.max_spread)
-  io.write_stdout(report.write(recordings, found)) catch e {
+  found = Findings.of(recordings, options.min_examples, options.max_spread)
+  io.write_stdout(report.write(found)) catch e {
     fail Failure.output_lost("the output is incomplete: {e.unquoted()}")
   }
 }

@@ -1,5 +1,6 @@
 // These tests run the real main, with the real C library, on a simulated machine.
 import server/scenarios { CommandResult, run_command }
+import ./synthetic
 
 // Four stacks of neutral thirds, three fourths, one stray and a solo.
 const song = """
@@ -25,6 +26,18 @@ const song_report = """
            cents  spread  chords  bass-middle  middle-top  bass-top
   habit 1  350.9     3.7       4  350.2 (4)    351.6 (4)   -
   habit 2  701.9     2.8       4  -            -           701.9 (4)
+
+  CHORDS FOR REHEARSAL (bass, middle and top, in hertz)
+           chord       voices       cents  as sung               without drift
+  habit 1  song:4 (c)  bass-middle  351.3  160.00 196.00 239.50  160.00 196.00 239.50
+           song:3 (b)  middle-top   349.9  180.00 221.00 270.50  180.00 221.00 270.50
+           song:2 (a)  bass-middle  347.4  180.00 220.00 270.00  180.00 220.00 270.00
+  habit 2  song:2 (a)  bass-top     702.0  180.00 220.00 270.00  180.00 220.00 270.00
+           song:5 (d)  bass-top     702.0  160.00 195.50 240.00  160.00 195.50 240.00
+           song:3 (b)  bass-top     705.2  180.00 221.00 270.50  180.00 221.00 270.50
+
+  SHARED DRIFT (cents from the opening pitch; minus is flat)
+  song: unknown, since too few notes come back.
 
   RARE CLUSTERS, WITH TOO FEW EXAMPLES TO TEACH
           cents  spread  chords  bass-middle  middle-top  bass-top
@@ -73,6 +86,42 @@ test "recordings pool their evidence" with scenarios {
     printed = run_command("one two").stdout
     expect printed.contains("habit 2  701.9     2.6       8")
     expect printed.contains("one:9 (slip)") and printed.contains("two:9 (slip)")
+  })
+}
+
+// The part of a report from a heading up to the next blank line.
+fn section(printed: Str, heading: Str) -> Text {
+  printed.split_text("\n\n").first_where(part => part.starts_with(heading)) else panic("it's there")
+}
+
+test "a sinking choir has the same habits as a steady one" with scenarios {
+  rows = synthetic.song(1, 160, 1200.0 / 7.0, error: 8.0)
+  steady = synthetic.as_table(rows)
+  sinking = synthetic.as_table(synthetic.bent(rows, (position, _) => -200.0 * position))
+  with_files([("steady", steady), ("sinking", sinking)], () => {
+    habits = section(run_command("steady").stdout, "TUNING HABITS")
+    expect habits.lines().size == 4
+    expect section(run_command("sinking").stdout, "TUNING HABITS") == habits
+  })
+}
+
+test "each recording has its own drift, which is taken out of its example chords" with scenarios {
+  // The second half is 30 cents flat. Its chords are the examples, since the first has no middle.
+  sunk = "bass,middle,top\n" + "200,,300\n".repeat(8) + "196.564,240.791,294.846\n".repeat(8)
+  level = "bass,middle,top\n" + "110,,165\n".repeat(16)
+  with_files([("sunk", sunk), ("level", level)], () => {
+    printed = run_command("sunk level").stdout
+    expect printed.contains(
+      "sunk:10  bass-middle  351.3  196.56 240.79 294.85  200.00 245.00 300.00"
+    )
+    expect section(printed, "SHARED DRIFT").lines()[1..] == [
+      "sunk: -30 by line 10. Known in 2 of 2 passages.",
+      "  from line  2   10",
+      "  drift      0  -30",
+      "level: 0 by line 10. Known in 2 of 2 passages.",
+      "  from line  2  10",
+      "  drift      0   0",
+    ]
   })
 }
 

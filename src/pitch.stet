@@ -9,6 +9,7 @@ pub type Millicents = Int
 
 pub const cent: Millicents = 1000
 const cents_per_octave = 1200.0
+const ln_2 = 0.6931471805599453
 
 // A distance above 1 Hz. Every positive F64 is within 1,075 octaves of that, so all of them fit.
 pub type Pitch = Millicents where -1_300_000_000 <= it <= 1_300_000_000
@@ -26,3 +27,8 @@ pub fn pitches_of(frequencies: [Hertz]) -> List<Pitch> {
 pub fn in_cents(distance: Millicents) -> F64 { F64(distance) / F64(cent) }
 
 pub fn nearest_cent(distance: Millicents) -> Int { (distance + cent / 2).floor_div(cent) }
+
+// Moves a frequency up by some cents, or down if they're negative.
+pub fn transposed(hertz: Hertz, cents: Int) -> F64 {
+  hertz * Libm.exp([ln_2 * F64(cents) / cents_per_octave])[0]
+}

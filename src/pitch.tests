@@ -8,3 +8,8 @@ test "the lowest and highest frequencies have a pitch" {
 
 expect in_cents(701_955) == 701.955
 expect [-501, -500, 499, 500].map(nearest_cent) == [-1, 0, 0, 1]
+
+test "transposing by an octave doubles or halves a frequency" {
+  expect transposed(220.0, 1200).is_near(440.0, 1e-9) and transposed(220.0, 0) == 220.0
+  expect transposed(220.0, -1200).is_near(110.0, 1e-9)
+}

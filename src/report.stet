@@ -1,16 +1,25 @@
 // Writes the report for the director.
-import unicode
-import ./intervals { Pair, Place }
+import printf
+import unicode { Align }
+import ./drift { Passage }
+import ./findings { Findings }
+import ./intervals { Interval, Pair, Place }
 import ./pitch { Millicents }
-import ./recording { Recording }
+import ./recording { Chord, Recording }
+import ./rehearsal
 import ./tuning { Cluster, Tuning }
 
-pub fn write(recordings: [Recording], found: Tuning) -> Text {
+// How many of a recording's passages are shown, so that its drift fits on one line.
+const passages_shown = 10
+
+pub fn write(found: Findings) -> Text {
   sections = [
-    summary(recordings, found),
-    habits_section(found),
-    rare_section(found),
-    unassigned_section(recordings, found),
+    summary(found.recordings, found.tuning),
+    habits_section(found.tuning),
+    examples_section(found),
+    drift_section(found),
+    rare_section(found.tuning),
+    unassigned_section(found),
   ]
 
   sections.filter(section => not section.is_empty()).join("\n")
@@ -34,6 +43,64 @@ fn summary(recordings: [Recording], found: Tuning) -> Text {
 fn habits_section(found: Tuning) -> Text {
   if found.habits.is_empty() { return "TUNING HABITS\nNone.\n" }
   "TUNING HABITS\n{cluster_table("habit", found.habits)}"
+}
+
+fn examples_section(found: Findings) -> Text {
+  if found.tuning.habits.is_empty() { return "" }
+
+  models = rehearsal.model_chords(found.tuning)
+  var rows: List<List<Text>> = [["", "chord", "voices", "cents", "as sung", "without drift"]]
+  for number, habit in found.tuning.habits {
+    for at, example in rehearsal.examples(habit, models) {
+      title: Text = if at == 0 { "habit {number + 1}" } else { "" }
+      rows.push([title] + interval_cells(found, example) + frequency_cells(found, example.place))
+    }
+  }
+
+  heading = "CHORDS FOR REHEARSAL (bass, middle and top, in hertz)"
+  "{heading}\n{unicode.format_table(rows, [:left, :left, :left, :right])}"
+}
+
+// A chord as it was sung, and moved back to the pitch at which its performance began.
+fn frequency_cells(found: Findings, place: Place) -> List<Text> {
+  chord = found.chord_at(place)
+  steadied = found.drift_at(place).map(cents => frequencies_text(chord, -cents))
+  [frequencies_text(chord, 0), steadied else "unknown"]
+}
+
+fn frequencies_text(chord: Chord, cents_up: Int) -> Text {
+  chord.notes
+    .map(note => note.map(it => pitch.transposed(it.hertz, cents_up).to_fixed(2)) else "-")
+    .join(" ")
+}
+
+fn drift_section(found: Findings) -> Text {
+  var text = "SHARED DRIFT (cents from the opening pitch; minus is flat)\n"
+  for at, recording in found.recordings { text.add(drift_text(recording, found.drifts[at])) }
+  text
+}
+
+fn drift_text(recording: Recording, passages: [Passage]) -> Text {
+  name = printf.replace_control_chars(recording.name)
+  known = passages.filter_map(passage => {
+    passage.drift.map(cents => (recording.chords[passage.start].line, cents))
+  })
+
+  // The opening passage is always known, since it's what the others are measured from.
+  if known.size < 2 { return "{name}: unknown, since too few notes come back.\n" }
+
+  var lines: List<Text> = ["  from line"], drifts: List<Text> = ["  drift"]
+  shown = min(known.size, passages_shown)
+  for column in 0..shown {
+    (line, cents) = known[column * (known.size - 1) / (shown - 1)]
+    lines.push("{line}")
+    drifts.push(signed(cents))
+  }
+
+  (last_line, last_drift) = known[known.size - 1]
+  table_text = unicode.format_table([lines, drifts], [Align.left] + List.filled(shown, Align.right))
+  "{name}: {signed(last_drift)} by line {last_line}. "
+    + "Known in {known.size} of {passages.size} passages.\n{table_text}"
 }
 
 fn rare_section(found: Tuning) -> Text {
@@ -64,26 +131,29 @@ fn cluster_table(kind: Str, clusters: [Cluster]) -> Text {
   unicode.format_table(rows, [:left, :right, :right, :right, :left, :left, :left])
 }
 
-fn unassigned_section(recordings: [Recording], found: Tuning) -> Text {
-  if found.unassigned.is_empty() { return "" }
+fn unassigned_section(found: Findings) -> Text {
+  if found.tuning.unassigned.is_empty() { return "" }
 
   var rows: List<List<Text>> = [["chord", "voices", "cents"]]
-  for interval in found.unassigned {
-    chord = place_text(recordings, interval.place)
-    rows.push([chord, interval.pair.title, cents_text(interval.size)])
-  }
-
+  for interval in found.tuning.unassigned { rows.push(interval_cells(found, interval)) }
   "UNASSIGNED INTERVALS\n{unicode.format_table(rows, [:left, :left, :right])}"
 }
 
+fn interval_cells(found: Findings, interval: Interval) -> List<Text> {
+  [place_text(found, interval.place), interval.pair.title, cents_text(interval.size)]
+}
+
 // A chord's file and line, and its label if it has one.
-fn place_text(recordings: [Recording], place: Place) -> Text {
-  recording = recordings[place.recording]
-  chord = recording.chords[place.chord]
-  line = "{recording.name}:{chord.line}"
+fn place_text(found: Findings, place: Place) -> Text {
+  chord = found.chord_at(place)
+  line = "{found.recordings[place.recording].name}:{chord.line}"
   if chord.label.is_empty() { line } else { "{line} ({chord.label})" }
 }
 
 fn cents_text(size: Millicents) -> Text { pitch.in_cents(size).to_fixed(1) }
+
+fn signed(cents: Int) -> Text {
+  if cents > 0 { "+{cents}" } else { "{cents}" }
+}
 
 fn counted(count: Int, noun: Str) -> Text { count.with_noun(noun, "{noun}s") }
