@@ -125,6 +125,16 @@ test "each recording has its own drift, which is taken out of its example chords
   })
 }
 
+test "an interval that changes during the performance is marked as not stable" with scenarios {
+  rows = synthetic.song(1, 100, 1200.0 / 7.0, error: 0.0)
+  sagging =
+    synthetic.bent(rows, (position, voice) => if voice == 2 { -16.0 * position } else { 0.0 })
+  with_files([("song", synthetic.as_table(sagging))], () => {
+    expect section(run_command("song").stdout, "TUNING HABITS").lines()[4..]
+      == ["Habit 2 isn't stable: it narrows by about 16 cents as a performance goes on."]
+  })
+}
+
 test "a recording with no usable interval has an empty report" with scenarios {
   with_files([("song", "bass,middle,top\n{each("", "110,,\n")}")], () => {
     result = run_command("song")

@@ -7,6 +7,7 @@ import ./intervals { Interval, Pair, Place }
 import ./pitch { Millicents }
 import ./recording { Chord, Recording }
 import ./rehearsal
+import ./trend
 import ./tuning { Cluster, Tuning }
 
 // How many of a recording's passages are shown, so that its drift fits on one line.
@@ -15,7 +16,7 @@ const passages_shown = 10
 pub fn write(found: Findings) -> Text {
   sections = [
     summary(found.recordings, found.tuning),
-    habits_section(found.tuning),
+    habits_section(found),
     examples_section(found),
     drift_section(found),
     rare_section(found.tuning),
@@ -40,9 +41,19 @@ fn summary(recordings: [Recording], found: Tuning) -> Text {
     """
 }
 
-fn habits_section(found: Tuning) -> Text {
-  if found.habits.is_empty() { return "TUNING HABITS\nNone.\n" }
-  "TUNING HABITS\n{cluster_table("habit", found.habits)}"
+fn habits_section(found: Findings) -> Text {
+  habits = found.tuning.habits
+  if habits.is_empty() { return "TUNING HABITS\nNone.\n" }
+
+  var text = "TUNING HABITS\n{cluster_table("habit", habits)}"
+  for at, habit in habits {
+    change = trend.change_in(habit.members, found.recordings) else continue
+    verb = if change > 0.0 { "widens" } else { "narrows" }
+    text.add("Habit {at + 1} isn't stable: it {verb} by about {change.abs().to_fixed(0)} cents ")
+    text.add("as a performance goes on.\n")
+  }
+
+  text
 }
 
 fn examples_section(found: Findings) -> Text {
