@@ -5,6 +5,7 @@ import cli
 import io
 import system
 import ./findings { Findings }
+import ./listing
 import ./mixture
 import ./recording { Recording }
 import ./report
@@ -21,6 +22,7 @@ data Options {
   files: Files,
   min_examples: ExampleCount = 8,  // a habit has to be heard in at least N chords
   max_spread: SpreadLimit = 50.0,  // anything spread more widely is scatter, and not a cluster
+  list: Bool,  // print every interval and its cluster as CSV, in place of the report
 }
 
 Options is cli.Cli {
@@ -56,7 +58,8 @@ fn run(options: Options) {
   refuse_repeats(options.files)
   recordings = options.files.map(file => read_recording(file))
   found = Findings.of(recordings, options.min_examples, options.max_spread)
-  io.write_stdout(report.write(found)) catch e {
+  output = if options.list { listing.write(found) } else { report.write(found) }
+  io.write_stdout(output) catch e {
     fail Failure.output_lost("the output is incomplete: {e.unquoted()}")
   }
 }

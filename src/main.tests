@@ -63,6 +63,22 @@ test "a whole report" with scenarios {
   })
 }
 
+test "--list gives every interval in the order sung, with its cluster" with scenarios {
+  with_files([("song", song)], () => {
+    lines = run_command("--list --min-examples 4 song").stdout.lines().map(line => "{line}")
+    expect lines.size == 17
+    expect lines[..4] == [
+      "file,line,label,voices,cents,drift,cluster",
+      "song,2,a,bass-middle,347.408,0,habit 1",
+      "song,2,a,middle-top,354.547,0,habit 1",
+      "song,2,a,bass-top,701.955,0,habit 2",
+    ]
+
+    expect lines[13] == "song,6,,bass-middle,498.045,,rare 1"
+    expect lines[16] == "song,9,slip,bass-top,985.236,,unassigned"
+  })
+}
+
 test "the director's requirements decide what's a habit" with scenarios {
   with_files([("song", song)], () => {
     expect run_command("song").stdout.contains("TUNING HABITS\nNone.\n")
