@@ -19,7 +19,9 @@ const min_count = 2.0
 
 const octave = 1200.0
 
-// A normal curve. `share` is the fraction of all intervals that it accounts for.
+// A normal curve. `share` is the fraction of all intervals that it accounts for. A gap has no sign,
+// so the part of the curve that's below unison is folded back above it. Otherwise, scattered
+// singing would seem to end in a cliff at unison, and that would be taken for a cluster.
 pub data Bell { center: F64, spread: F64, share: F64 }
 
 // The background has the share that the bells leave, spread evenly from unison up to `range`.
@@ -30,12 +32,20 @@ pub data Fit { mixture: Mixture, bits: F64 }
 
 // The fraction of all intervals, per cent, that this bell expects at each point.
 pub fn Bell.densities(self, points: [F64]) -> List<F64> {
+  var densities = @unfolded_densities(points)
+  for at, density in @mirrored().unfolded_densities(points) { densities[at] += density }
+  densities
+}
+
+fn Bell.mirrored(self) -> Bell { Bell { ..self, center: -@center } }
+
+fn Bell.unfolded_densities(self, points: [F64]) -> List<F64> {
   peak = @share / (@spread * tau.sqrt())
   exponents = points.map(cents => -0.5 * ((cents - @center) / @spread).powi(2))
   Libm.exp(exponents).map(height => peak * height)
 }
 
-// The chance that one of this bell's own intervals is above each point.
+// The chance that one of this bell's own intervals is above each point, before it's folded.
 pub fn Bell.chances_above(self, points: [F64]) -> List<F64> {
   width = @spread * F64(2.0).sqrt()
   Libm.erfc(points.map(cents => (cents - @center) / width)).map(tails => tails / 2.0)
@@ -50,9 +60,12 @@ pub fn Mixture.background_density(self) -> F64 { (1.0 - @bells.sum(bell => bell.
 // The fraction of all intervals that the mixture expects above each point.
 pub fn Mixture.shares_above(self, points: [F64]) -> List<F64> {
   background = @background_density()
-  var shares = points.map(cents => background * (@range - cents.clamp(0.0, @range)))
+  gaps = points.map(cents => max(cents, 0.0))
+  var shares = gaps.map(cents => background * max(@range - cents, 0.0))
   for bell in @bells {
-    for at, chance in bell.chances_above(points) { shares[at] += bell.share * chance }
+    for side in [bell, bell.mirrored()] {
+      for at, chance in side.chances_above(gaps) { shares[at] += bell.share * chance }
+    }
   }
 
   shares
@@ -72,19 +85,28 @@ pub fn fit(histogram: Histogram, take guess: Mixture, max_rounds: Int) -> Fit {
   best
 }
 
-// One bell's densities in the bins that it reaches, which start at `first_bin`.
-type Footprint { first_bin: Size, densities: List<F64> }
+// One bell's densities in the bins that it reaches, which start at `first_bin`. `folded` has what
+// comes from below unison, and stops sooner.
+type Footprint { first_bin: Size, direct: List<F64>, folded: List<F64> }
+
+fn footprint_of(bell: Bell, histogram: Histogram) -> Footprint {
+  reach = reach_in_spreads * bell.spread
+  (first_bin, end) = histogram.bins_near(bell.center, reach)
+  (_, folded_end) = histogram.bins_near(-bell.center, reach)
+  direct = bell.unfolded_densities(histogram.cents[first_bin..end])
+  if folded_end <= first_bin { return Footprint { first_bin, direct, folded: [] } }
+
+  folded = bell.mirrored().unfolded_densities(histogram.cents[first_bin..folded_end])
+  Footprint { first_bin, direct, folded }
+}
 
 // One round of expectation-maximization. Returns how well `mixture` fits, and the next one to try.
 fn improve(histogram: Histogram, take mixture: Mixture) -> (Fit, Mixture) {
-  footprints = mixture.bells.map(bell => {
-    (first_bin, end) = histogram.bins_near(bell.center, reach_in_spreads * bell.spread)
-    Footprint { first_bin, densities: bell.densities(histogram.cents[first_bin..end]) }
-  })
-
+  footprints = mixture.bells.map(bell => footprint_of(bell, histogram))
   var totals = List.filled(histogram.cents.size, mixture.background_density())
   for footprint in footprints {
-    for at, density in footprint.densities { totals[footprint.first_bin + at] += density }
+    for at, density in footprint.direct { totals[footprint.first_bin + at] += density }
+    for at, density in footprint.folded { totals[footprint.first_bin + at] += density }
   }
 
   var bits = 0.0
@@ -98,12 +120,13 @@ fn improve(histogram: Histogram, take mixture: Mixture) -> (Fit, Mixture) {
 // The bell that best fits a footprint's part of each bin, or none if that's too little.
 fn refitted_bell(histogram: Histogram, footprint: Footprint, totals: [F64]) -> Bell? {
   var count = 0.0, sum = 0.0, sum_of_squares = 0.0
-  for at, density in footprint.densities {
+  for at, direct in footprint.direct {
     bin = footprint.first_bin + at
-    part = histogram.counts[bin] * density / totals[bin]
-    count += part
-    sum += part * histogram.cents[bin]
-    sum_of_squares += part * histogram.cents[bin].powi(2)
+    folded = if at < footprint.folded.size { footprint.folded[at] } else { 0.0 }
+    weight = histogram.counts[bin] / totals[bin]
+    count += weight * (direct + folded)
+    sum += weight * (direct - folded) * histogram.cents[bin]
+    sum_of_squares += weight * (direct + folded) * histogram.cents[bin].powi(2)
   }
 
   if count < min_count { return none }

@@ -19,6 +19,12 @@ test "a bell doesn't collapse onto a repeated value, and one that explains nothi
   expect bell.center.is_near(702.0, 1e-9) and bell.spread == 5.0
 }
 
+test "gaps around a unison are one folded bell, with the singers' true spread" {
+  sizes = synthetic.sizes(1, [source(0.0, 20.0, 2000)])
+  [bell] = fit(Histogram.of(sizes), guess_at([1.0]), 200).mixture.bells else panic("it's kept")
+  expect bell.center < 2.0 and (bell.spread - 20.0).abs() < 1.0
+}
+
 test "the bits agree with a plain likelihood of the unbinned intervals" {
   sizes = synthetic.sizes(each(0..5), [source(350.0, 15.0, 60), source(400.0, 9.0, 40)], strays: 9)
   result = fit(Histogram.of(sizes), guess_at([340.0, 410.0]), 200)

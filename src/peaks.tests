@@ -49,6 +49,10 @@ test "a tracker's 10-cent steps aren't peaks" {
   expect peaks_among(sizes.map(size => (size + 5000) / 10_000 * 10_000)) == 1
 }
 
+test "aimless singing has no peak near unison, where its gaps are commonest" {
+  expect peaks_among(synthetic.sizes(each(0..2), [source(0.0, 300.0, 5000)])) == 0
+}
+
 test "aimless singing has no peaks" {
   expect peaks_among(synthetic.sizes(each(0..3), [source(500.0, 150.0, 300)])) == 0
 }

@@ -112,7 +112,7 @@ fn with_a_bell_split(current: Mixture) -> List<Mixture> {
 
     // Together, the two halves have the center and the spread of the whole.
     for side in [-0.8, 0.8] {
-      center = whole.center + side * whole.spread
+      center = (whole.center + side * whole.spread).abs()
       spread = max(0.6 * whole.spread, mixture.min_spread)
       bells.push(Bell { center, spread, share: whole.share / 2.0 })
     }

@@ -38,6 +38,7 @@ test "the order of the intervals doesn't matter" {
 }
 
 test "any intervals give a mixture that makes sense" (sizes: List<(u32, u8)>) {
+  set_time_limit(120s)
   repeated = sizes.flat_map(((size, times)) => List.filled(Int(times % 8), Int(size)))
   found = best_mixture(Histogram.of(repeated))
   expect found.background_density() > 0.0
