@@ -10,7 +10,9 @@ import ./selection
 // Two bells are apart if the curve between them dips below this fraction of the lower end. For two
 // bells of the same size, that takes a distance of about 2.7 spreads.
 const valley_depth = 0.8
-const valley_samples = 32
+
+// The curve is sampled this many cents apart, which is too close to step over any valley.
+const valley_step = 2.0
 
 // An interval is an outlier if a peak's own intervals are that far out less often than this.
 const outlier_chance = 0.001
@@ -59,10 +61,14 @@ fn join_into_peaks(bells: [Bell]) -> List<Peak> {
   var peaks = List<Peak>()
   for at in tallest_first {
     bell = bells[at]
-    nearest = List
-      .filled_by(peaks.size, number => number)
-      .filter(number => not has_valley(bells, bell.center, peaks[number].summit()))
-      .min_by(number => (peaks[number].summit() - bell.center).abs())
+
+    // The way to any other peak would cross one of these two.
+    numbers = List.filled_by(peaks.size, number => number)
+    below = numbers.filter(it => peaks[it].summit() <= bell.center).max_by(it => peaks[it].summit())
+    above = numbers.filter(it => peaks[it].summit() > bell.center).min_by(it => peaks[it].summit())
+    neighbors = [below, above].filter_map(number => number)
+    reachable = neighbors.filter(it => not has_valley(bells, bell.center, peaks[it].summit()))
+    nearest = reachable.min_by(it => (peaks[it].summit() - bell.center).abs())
     match nearest {
       some(number) => peaks[number].bells.push(bell)
       none => peaks.push(Peak { bells: [bell] })
@@ -73,9 +79,10 @@ fn join_into_peaks(bells: [Bell]) -> List<Peak> {
 }
 
 fn has_valley(bells: [Bell], from: F64, to: F64) -> Bool {
-  step = (to - from) / F64(valley_samples)
-  curve = summed_densities(bells, List.filled_by(valley_samples + 1, i => from + step * F64(i)))
-  lower_end = min(curve[0], curve[valley_samples])
+  steps = ((to - from).abs() / valley_step + 1.0).floor().to_int() else panic("centers are finite")
+  points = List.filled_by(steps + 1, step => from + (to - from) * F64(step) / F64(steps))
+  curve = summed_densities(bells, points)
+  lower_end = min(curve[0], curve[steps])
   curve.any(height => height < valley_depth * lower_end)
 }
 

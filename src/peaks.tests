@@ -34,6 +34,12 @@ test "a low bell between two peaks doesn't join them" {
   expect labels_under(bells, [300.0, 400.0]) == [0, 1]
 }
 
+// Sampling the curve at 32 places once landed on every bell between two of these, and on no valley.
+test "a long row of evenly spaced bells are all peaks" {
+  bells = List.filled_by(40, step => (100.0 * F64(step + 1), 5.0, 0.03 - 0.0003 * F64(step)))
+  expect labels_under(bells, bells.map(bell => bell.0)) == List.filled_by(40, step => step)
+}
+
 test "a wide bell, or a wide plateau of narrow ones, is only scatter" {
   expect labels_under([(400.0, 90.0, 0.7), (700.0, 8.0, 0.29)], [400.0, 700.0]) == [-1, 0]
   plateau = [(300.0, 35.0, 0.33), (370.0, 35.0, 0.33), (440.0, 35.0, 0.33)]
