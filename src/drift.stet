@@ -32,7 +32,21 @@ pub fn track(chords: [Chord]) -> List<Passage> {
   // The choir also drifts within a passage, which misleads if the notes that come back are all at
   // one end of it. So a first look finds how fast it's drifting, and the second allows for that.
   rough = follow(chords, List.filled(count, 0.0))
-  follow(chords, List.filled_by(count, number => slope_around(rough, number)))
+  passages = follow(chords, List.filled_by(count, number => slope_around(rough, number)))
+  without_chance_matches(passages)
+}
+
+// Even aimless singing matches itself now and then. So if under a third of the passages after the
+// opening have a drift, none is believed.
+fn without_chance_matches(take passages: List<Passage>) -> List<Passage> {
+  if passages.is_empty() { return passages }
+
+  measured = passages[1..].count(passage => passage.drift is not none)
+  if 3 * measured < passages.size - 1 {
+    for edit passage in passages[1..] { passage.drift = none }
+  }
+
+  passages
 }
 
 // The drift of the passage that a chord is in, if it's known.

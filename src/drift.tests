@@ -54,10 +54,10 @@ test "a melody that only climbs has no drift to measure" {
   expect passages_of(rows).map(passage => passage.drift) == [0, none, none]
 }
 
-test "aimless singing seldom seems to have a drift" {
+test "aimless singing has no drift to measure" {
   var rng = random.new(each(0..4))
   rows = List.filled_by(400, _ => List.filled_by(3, _ => 700.0 * rng.float()))
-  expect passages_of(rows).count(passage => passage.drift is not none) <= 10
+  expect passages_of(rows)[1..].all(passage => passage.drift is none)
 }
 
 test "passages cover every chord once, in order" {
