@@ -1,5 +1,6 @@
 // These tests run the real main, with the real C library, on a simulated machine.
 import server/scenarios { CommandResult, run_command }
+import ./pitch { Hertz }
 import ./synthetic
 
 // Four stacks of neutral thirds, three fourths, one stray and a solo.
@@ -184,4 +185,21 @@ test "a wrong command line exits with 2" with scenarios {
     result = run_command(each("", "--min-examples 0 song", "--max-spread 4 song", "--snap song"))
     expect result.exit_code == 2 and result.stdout == ""
   })
+}
+
+// A few chords, each of which is sung up to seven times, so that there are clusters.
+type Chords = List<([Hertz?; 3], u8)> where it.size <= 6
+
+test "any frequencies give a report, and a row for each pair that sang" (chords: Chords) {
+  var text = "bass,middle,top\n", pairs = 0
+  for (voices, times) in chords {
+    row = voices.map(voice => voice.map(hertz => "{hertz}") else "").join(",")
+    text.add("{row}\n".repeat(times % 8))
+    singing = voices.count(voice => voice is not none)
+    pairs += Int(times % 8) * singing * (singing - 1) / 2
+  }
+
+  found = Findings.of([Recording.parse("song", text)], 2, 50.0)
+  expect report.write(found).contains("Usable intervals: {pairs}.")
+  expect listing.write(found).lines().size == 1 + pairs
 }
