@@ -1,6 +1,6 @@
 // Everything that's worked out from the recordings.
 import ./drift { Passage }
-import ./intervals { Place }
+import ./intervals { Interval, Place }
 import ./recording { Chord, Recording }
 import ./tuning { Tuning }
 
@@ -10,6 +10,11 @@ pub type Findings {
   pub readonly drifts: List<List<Passage>>,
   pub readonly tuning: Tuning,
 }
+  // Every usable interval is in exactly one cluster or is unassigned, and nothing else is.
+  claim every interval: Interval {
+    tuning.times_listed(@tuning, interval)
+      == if intervals.was_sung(interval, @recordings) { 1 } else { 0 }
+  }
 
 // Each recording has its own drift, but they all share their habits. `max_spread` is in cents.
 pub fn Findings.of(
@@ -17,6 +22,9 @@ pub fn Findings.of(
   min_examples: Int,
   max_spread: F64,
 ) -> Findings {
+  claim identical(result.recordings, old recordings)
+  claim result.tuning.min_examples == min_examples
+
   drifts = recordings.map(it => drift.track(it.chords))
   found = Tuning.find(intervals.find_all(recordings), min_examples, max_spread)
   Findings { recordings, drifts, tuning: found }

@@ -29,7 +29,7 @@ pub fn gap(chord: Chord, pair: Pair) -> Millicents? {
   (second.pitch - first.pitch).abs()
 }
 
-spec fn was_sung(interval: Interval, recordings: [Recording]) -> Bool {
+pub spec fn was_sung(interval: Interval, recordings: [Recording]) -> Bool {
   place = interval.place
   place.recording < recordings.size
     and place.chord < recordings[place.recording].chords.size

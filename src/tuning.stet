@@ -52,7 +52,7 @@ spec fn times_in(clusters: [Cluster], interval: Interval) -> Int {
   clusters.sum(cluster => cluster.members.count(it => it == interval))
 }
 
-spec fn times_listed(tuning: Tuning, interval: Interval) -> Int {
+pub spec fn times_listed(tuning: Tuning, interval: Interval) -> Int {
   times_in(tuning.habits, interval)
     + times_in(tuning.rare, interval)
     + tuning.unassigned.count(it => it == interval)
