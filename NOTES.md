@@ -16,3 +16,28 @@
 5. I'm shown only as many clusters as the evidence supports, and none for singing that has none.
 6. An example chord is one from my recordings, and has the interval that it's an example of.
 7. A measurement that can't be read is pointed out to me, and never guessed at or skipped.
+
+## Other rules that a user would notice
+- Columns are found by name in any case, and others are ignored. Commas, tabs, semicolons or bars
+  separate cells. With semicolons, a frequency may have a decimal comma. Files are UTF-8.
+- A voice is silent if its cell is empty, or has `0`, `-`, `NA`, `NaN` or `--undefined--`. Any other
+  cell has to be a positive number, or the run is refused with its line, and nothing is reported.
+- A file that's named twice is refused, since its examples would count twice.
+- A gap has no sign, so crossed voices count like uncrossed ones, and a unison's size is the average
+  distance between the voices, which is a little above 0. A tenth isn't folded into a third.
+- The three pairs of voices are clustered together.
+- Two intervals need a valley between them to be two clusters. That takes about 2.7 spreads, and at
+  least 14 cents. One or two intervals alone are too few to show a cluster.
+- `--min-examples` doesn't change the clusters. One with too few examples keeps its intervals, is
+  shown as "rare" under its own heading, and has no chords for rehearsal.
+- `--max-spread` has to be at least 5. It's compared with the fitted curve's spread, which can differ
+  a little from the printed spread of the cluster's own intervals.
+- A habit is marked as not stable if it widens or narrows by at least 10 cents during performances,
+  with under one chance in 1,000 of that being luck. That takes at least 14 intervals.
+- Drift is in whole cents, from the average pitch of the opening passage, and a chord has its
+  passage's drift. It's unknown where fewer than two voices come back to earlier notes, and unknown
+  throughout if it's known for under a third of the later passages.
+- A habit has up to three example chords. Those within one spread of its size come first, then whole
+  chords in which every interval is a habit, and then the closest.
+- Control characters in a label or a file's name are replaced, and `--list` marks any cell that a
+  spreadsheet could run as a formula.
