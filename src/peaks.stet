@@ -97,22 +97,24 @@ fn summed_densities(bells: [Bell], points: [F64]) -> List<F64> {
 
 fn Peak.summit(self) -> F64 { @bells[0].center }
 
-fn Peak.share(self) -> F64 { @bells.sum(bell => bell.share) }
+// A lone bell's weight is exactly 1, so rounding can't push its spread over the director's limit.
+fn Peak.weight_of(self, bell: Bell) -> F64 { bell.share / @bells.sum(it => it.share) }
 
-fn Peak.center(self) -> F64 { @bells.sum(bell => bell.share * bell.center) / @share() }
+fn Peak.center(self) -> F64 { @bells.sum(bell => @weight_of(bell) * bell.center) }
 
 fn Peak.spread(self) -> F64 {
   center = @center()
-  squares = @bells.sum(bell => bell.share * (bell.spread.powi(2) + (bell.center - center).powi(2)))
-  (squares / @share()).sqrt()
+  variance =
+    @bells.sum(bell => @weight_of(bell) * (bell.spread.powi(2) + (bell.center - center).powi(2)))
+  variance.sqrt()
 }
 
 // The chance that one of the peak's own intervals is further out than each point, on either side.
 fn Peak.chances_further_out(self, points: [F64]) -> List<F64> {
-  share = @share()
   var above = List.filled(points.size, 0.0)
   for bell in @bells {
-    for at, chance in bell.chances_above(points) { above[at] += chance * bell.share / share }
+    weight = @weight_of(bell)
+    for at, chance in bell.chances_above(points) { above[at] += weight * chance }
   }
 
   above.map(chance => 2.0 * min(chance, 1.0 - chance))

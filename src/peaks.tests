@@ -40,6 +40,12 @@ test "a long row of evenly spaced bells are all peaks" {
   expect labels_under(bells, bells.map(bell => bell.0)) == List.filled_by(40, step => step)
 }
 
+test "a bell whose spread is just at the limit is a peak" {
+  for percent in 50..100 {
+    expect labels_under([(703.3, 50.0, F64(percent) / 100.0)], [703.3]) == [0]
+  }
+}
+
 test "a wide bell, or a wide plateau of narrow ones, is only scatter" {
   expect labels_under([(400.0, 90.0, 0.7), (700.0, 8.0, 0.29)], [400.0, 700.0]) == [-1, 0]
   plateau = [(300.0, 35.0, 0.33), (370.0, 35.0, 0.33), (440.0, 35.0, 0.33)]
