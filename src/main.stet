@@ -29,8 +29,8 @@ Options is cli.Cli {
   files as "FILE", min_examples as "--min-examples N", max_spread as "--max-spread CENTS"
 }
 
-// Each case holds the message for the user.
-type Failure = bad_input(Text) | output_lost(Text)
+// A case's text is the message for the user.
+type Failure = bad_input(Text) | output_lost(Text) | reader_left
 
 fn read_recording(file: cli.File) -> Recording {
   text = io.read_text(file.path()) catch e { fail Failure.bad_input(e.unquoted()) }
@@ -60,6 +60,7 @@ fn run(options: Options) {
   found = Findings.of(recordings, options.min_examples, options.max_spread)
   output = if options.list { listing.write(found) } else { report.write(found) }
   io.write_stdout(output) catch e {
+    if e.reason is :closed { fail Failure.reader_left }
     fail Failure.output_lost("the output is incomplete: {e.unquoted()}")
   }
 }
@@ -74,6 +75,7 @@ fn main() -> u8 {
     return match failure {
       :bad_input(message) => report_error(1, message)
       :output_lost(message) => report_error(3, message)
+      :reader_left => 141  // This is quiet, as other commands are after `| head`.
     }
   }
 

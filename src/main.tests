@@ -1,5 +1,5 @@
 // These tests run the real main, with the real C library, on a simulated machine.
-import server/scenarios { CommandResult, run_command }
+import server/scenarios { CommandResult, run_command, start_command }
 import ./pitch { Hertz }
 import ./synthetic
 
@@ -177,6 +177,14 @@ test "bad input is refused, and nothing is reported" with scenarios {
     expect run_command("song nope") == refusal("nope: no such file or folder")
     expect run_command("song ./song") == refusal("./song is the same file as song")
     expect run_command("binary") == refusal("binary: it isn't UTF-8 text")
+  })
+}
+
+test "a reader that goes away ends the command with 141" with scenarios {
+  with_files([("song", song)], () => {
+    process = start_command("--list song")
+    process.close_output()
+    expect process.wait_for_exit(1m) == 141
   })
 }
 
