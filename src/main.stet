@@ -55,6 +55,11 @@ fn refuse_repeats(files: [cli.File]) {
 }
 
 fn run(options: Options) {
+  // If a cell or a file can't be read, nothing is reported.
+  claim before io.write_stdout(_) {
+    recording.parse_frequency never failed and read_recording never failed
+  }
+
   refuse_repeats(options.files)
   recordings = options.files.map(file => read_recording(file))
   found = Findings.of(recordings, options.min_examples, options.max_spread)

@@ -73,16 +73,46 @@ fn parse_frequency(cell: Str, has_decimal_commas: Bool) -> Hertz? {
   text = cell.trim().lower_ascii()
   if silence_marks.has(text) { return none }
 
-  digits = if has_decimal_commas { text.replace(",", ".") } else { text }
-  number = digits.to_float() else fail NotAFrequency {}
-  if number == 0.0 { return none }
+  parse_number(if has_decimal_commas { text.replace(",", ".") } else { text })
+}
+
+// Returns none for a zero.
+fn parse_number(text: Str) -> Hertz? {
+  // A frequency is the number that was written, and one that can be read is never refused.
+  claim if succeeds and result is some(hertz) { text.to_float() == F64(hertz) }
+  claim if text.to_float() is some(number) and number > 0.0 and number.is_finite() {
+    succeeds and result is not none
+  }
+
+  // No measurement is taken for silence: any digit but 0 is in the exponent.
+  claim if succeeds and result is none {
+    every at in 0..text.size {
+      if text.bytes[at] is '1'..='9' { text.bytes[..at].has('e') }
+    }
+  }
+
+  number = text.to_float() else fail NotAFrequency {}
+
+  // The digits decide what's a zero, since a number as small as 1e-400 is read as 0.0 too.
+  mantissa = text.bytes[..text.bytes.find_or_end('e')]
+  if number == 0.0 and not mantissa.any(byte => byte is '1'..='9') { return none }
 
   hertz = Hertz.of(number) else fail NotAFrequency {}
   hertz
 }
 
+spec fn is_chord_of(chord: Chord, row: Row) -> Bool {
+  chord.line == row.line
+    and chord.label == row.label
+    and every voice in 0..3 { identical(chord.notes[voice]?.hertz, row.frequencies[voice]) }
+}
+
 // Finds all of the pitches in one call to the C library.
 fn with_pitches(rows: [Row]) -> List<Chord> {
+  // No row is skipped, and each voice keeps its own frequency, or its silence.
+  claim result.size == rows.size
+  claim every at in 0..rows.size { is_chord_of(result[at], rows[at]) }
+
   pitches = pitch.pitches_of(rows.flat_map(row => row.frequencies.filter_map(hertz => hertz)))
   var chords = List<Chord>(), used = 0
   for row in rows {

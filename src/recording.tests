@@ -31,14 +31,70 @@ test "tabs separate cells too, and so do semicolons, which allow a decimal comma
 }
 
 test "a silent voice has no note" {
-  mark = each("", " ", "-", "0", "0.000", "NA", "NaN", "--undefined--")
+  mark = each("", " ", "-", "0", "0.000", "-0", "0.0e+00", "0E-8", "NA", "NaN", "--undefined--")
   expect frequencies_in("bass,middle,top\n200,{mark},300\n") == [[200.0, -1.0, 300.0]]
 }
 
 test "a cell that isn't a frequency is refused, with its place" {
-  cell = each("A3", "-220", "inf", "1e999", "220 Hz", "2.2.0", "1,046")
+  cell = each("A3", "-220", "inf", "1e999", "220 Hz", "2.2.0", "1,046", "1e-400", "-1E-400")
   expect refusal_of("bass\tmiddle\ttop\n200\t250\t300\n200\t{cell}\t300\n")
     == "line 3: the middle has \"{cell}\", which isn't a frequency in hertz"
+}
+
+test "a number that's too small to read is refused, however it's written" {
+  cell = each("0.{"0".repeat(400)}1", "0,1e-400", "1e-99999999999999999999")
+  expect refusal_of("bass;middle;top\n200;250;{cell}\n")
+    == "line 2: the top has \"{cell}\", which isn't a frequency in hertz"
+}
+
+type Reading = sung | silent | refused
+
+// What NOTES.md says of a cell, worked out from its characters, without reading it as a float. It
+// doesn't know a float's range, so it's only for short cells.
+fn plain_reading(cell: Str) -> Reading {
+  text = cell.trim()
+  if text == "" or text == "-" { return :silent }
+
+  (mantissa, exponent) = without_sign(text).cut('e')
+  (whole, fraction) = mantissa.cut('.')
+  digits = "{whole}{fraction else ""}"
+  if not is_digits(digits) or not is_digits(without_sign(exponent else "0")) { return :refused }
+  if digits.bytes.all(digit => digit == '0') { return :silent }
+  if text.starts_with("-") { :refused } else { :sung }
+}
+
+fn without_sign(text: Str) -> Str { text.strip_prefix("+") else text.trim_prefix("-") }
+
+fn is_digits(text: Str) -> Bool { text.size > 0 and text.bytes.all(byte => byte.is_digit()) }
+
+fn reading_of(cell: Str) -> Reading {
+  rows = read_rows("bass,middle,top\n200,{cell},300\n") catch _ { return :refused }
+  if rows[0].frequencies[1] is none { :silent } else { :sung }
+}
+
+test "every cell of up to four characters is sung, silent or refused, as a plain reading says" {
+  pieces = ["", "0", "7", ".", "e", "+", "-", " ", "x"]
+  halves = pieces.flat_map(first => pieces.map(second => "{first}{second}"))
+  for cell in halves.flat_map(first => halves.map(second => "{first}{second}")) {
+    expect (cell, reading_of(cell)) == (cell, plain_reading(cell))
+  }
+}
+
+type Exponent = Int where -500 <= it <= 500
+
+test "a number of any size is read or refused, and only 0 is silence" (
+  digits: u32,
+  power: Exponent,
+) {
+  text = "bass,middle,top\n{digits}e{power},,\n"
+  magnitude = F64(digits).log10() + F64(power)
+  if digits == 0 {
+    expect frequencies_in(text) == [[-1.0, -1.0, -1.0]]
+  } else if magnitude.abs() < 308.0 {
+    expect frequencies_in(text)[0][0].log10().is_near(magnitude, 1e-9)
+  } else {
+    expect refusal_of(text).starts_with("line 2: the bass has") or frequencies_in(text)[0][0] > 0.0
+  }
 }
 
 test "a table of the wrong shape is refused" {
