@@ -23,6 +23,8 @@
 - A voice is silent if its cell is empty, or has `0`, `-`, `NA`, `NaN` or `--undefined--`. Any other
   cell has to be a positive number, or the run is refused with its line, and nothing is reported.
   A number that's too small or too large to read, such as `1e-400` or `1e999`, is refused too.
+- A quoted cell may run over several lines, unless it holds what looks like a row of frequencies, as
+  it does between two ditto marks. Then the run is refused with its line.
 - A file that's named twice is refused, since its examples would count twice.
 - A gap has no sign, so crossed voices count like uncrossed ones, and a unison's size is the average
   distance between the voices, which is a little above 0. A tenth isn't folded into a third.

@@ -17,6 +17,7 @@ pub type ReadError =
   | bad_table(csv.ParseError)
   | missing_column(Voice)
   | bad_frequency(line: Size, voice: Voice, cell: Text)
+  | quoted_measurements(line: Size)
 
 pub fn ReadError.message(self) -> Text {
   match self {
@@ -25,6 +26,8 @@ pub fn ReadError.message(self) -> Text {
       "there's no column named {voice.name}. The first row has to name bass, middle and top"
     :bad_frequency(line, voice, cell) =>
       "line {line}: the {voice.name} has \"{cell}\", which isn't a frequency in hertz"
+    :quoted_measurements(line) =>
+      "line {line}: a quote mark isn't closed until a later line, and hides the frequencies between"
   }
 }
 
@@ -45,6 +48,10 @@ fn read_rows(text: Str) -> List<Row> {
 
   var rows = List<Row>()
   while reader.next() {
+    if reader.row.any(cell => hides_a_row(cell, separator, reader.names.size)) {
+      fail ReadError.quoted_measurements(reader.line)
+    }
+
     var frequencies: [Hertz?; 3] = [none, none, none]
     for voice in Voice.all {
       cell = reader.get(voice.name) else panic("each voice has a column")
@@ -62,6 +69,16 @@ fn read_rows(text: Str) -> List<Row> {
 
   rows
 }
+
+// Two stray quotes in a column, such as ditto marks, make one cell of all that's between them.
+// Unlike words that run over several lines, that cell has a whole row's separators, and a number.
+fn hides_a_row(cell: Str, separator: csv.Separator, columns: Size) -> Bool {
+  cell.has('\n')
+    and cell.bytes.count(byte => byte == separator) >= columns - 1
+    and cell.lines().any(line => line.split(separator).any(is_number))
+}
+
+fn is_number(text: Str) -> Bool { text.trim().replace(",", ".").to_float() is not none }
 
 type NotAFrequency {}
 

@@ -106,6 +106,21 @@ test "a table of the wrong shape is refused" {
   expect refusal_of("bass,middle,top,Top\n").starts_with("line 1: ")
 }
 
+test "ditto marks can't hide a row, in any column" {
+  text = each(
+    "label,bass,middle,top\nla,100,200,\n\",100,300,\n\",100,400,\n",
+    "bass;middle;top;words\n100;200;;la\n100;300;;\"\n100,5;400,5;;\"\n",
+  )
+  expect refusal_of(text)
+    == "line 3: a quote mark isn't closed until a later line, and hides the frequencies between"
+}
+
+test "a label may run over several lines" {
+  label = each("o, de, la,\nde, lo", "verse\n2")
+  expect frequencies_in("label,bass,middle,top\n\"{label}\",200,250,300\n")
+    == [[200.0, 250.0, 300.0]]
+}
+
 test "any frequencies read back as they were written" (rows: List<(Hertz, Hertz, Hertz)>) {
   lines = rows.map(((bass, middle, top)) => "{bass},{middle},{top}\n")
   expect frequencies_in("bass,middle,top\n{lines.join("")}")
