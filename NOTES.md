@@ -36,7 +36,8 @@
 - `--max-spread` has to be at least 5. It's compared with the fitted curve's spread, which can differ
   a little from the printed spread of the cluster's own intervals.
 - A habit is marked as not stable if it widens or narrows by at least 10 cents during performances,
-  with under one chance in 1,000 of that being luck. That takes at least 14 intervals.
+  with under one chance in 1,000 of that being luck. That takes at least 14 chords. The chance is
+  for each habit, and supposes that one chord's error doesn't carry over to the next.
 - Drift is in whole cents, from the average pitch of the opening passage, and a chord has its
   passage's drift. It's unknown where fewer than two voices come back to earlier notes, and unknown
   throughout if it's known for under a third of the later passages.

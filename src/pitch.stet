@@ -9,7 +9,7 @@ pub type Millicents = Int
 
 pub const cent: Millicents = 1000
 const cents_per_octave = 1200.0
-const ln_2 = 0.6931471805599453
+pub const ln_2 = 0.6931471805599453
 
 // A distance above 1 Hz. Every positive F64 is within 1,075 octaves of that, so all of them fit.
 pub type Pitch = Millicents where -1_300_000_000 <= it <= 1_300_000_000

@@ -1,19 +1,20 @@
 // Tells a stable habit from an interval that widens or narrows as a performance goes on, as it does
 // when one voice drifts away from the others.
-import ./intervals { Interval, Pair }
+import ./intervals { Interval, Pair, Place }
 import ./libm { Libm }
 import ./pitch
 import ./recording { Recording }
 
-// A trend is reported if it's this unlikely to be chance, and large enough to hear.
-const max_chance = 0.001
+// A trend is reported if it's this unlikely to be chance, and large enough to hear. The director is
+// promised under one in 1,000. This is half of that, since the chance is only an estimate.
+const max_chance = 0.0005
 const min_change_cents = 10.0
 
-// The chance comes from the normal curve, which is too trusting with fewer degrees of freedom.
+// Fewer degrees of freedom say too little about how loosely the interval is sung.
 const min_freedom = 12
 
 // `time` is the fraction of its performance that had gone by.
-type Point { time: F64, cents: F64 }
+type Point { place: Place, time: F64, cents: F64 }
 
 // How many cents these intervals widen by over the time that they're heard, or none if steady.
 pub fn change_in(members: [Interval], recordings: [Recording]) -> F64? {
@@ -23,14 +24,14 @@ pub fn change_in(members: [Interval], recordings: [Recording]) -> F64? {
   for member in members {
     place = member.place
     time = F64(place.chord) / F64(recordings[place.recording].chords.size)
-    point = Point { time, cents: pitch.in_cents(member.size) }
+    point = Point { place, time, cents: pitch.in_cents(member.size) }
     series.get_or_insert((place.recording, member.pair), []).push(point)
   }
 
-  freedom = members.size - series.size - 1
+  points = one_for_each_chord(series.values().flat_map(each_series => centered(each_series)))
+  freedom = points.size - series.size - 1
   if freedom < min_freedom { return none }
 
-  points = series.values().flat_map(each_series => centered(each_series))
   time_squares = points.sum(point => point.time.powi(2))
   slope = points.sum(point => point.time * point.cents) / time_squares
 
@@ -38,14 +39,48 @@ pub fn change_in(members: [Interval], recordings: [Recording]) -> F64? {
   change = slope * (12.0 * time_squares / F64(points.size)).sqrt()
   if change.abs() < min_change_cents { return none }
 
-  residual_squares = points.sum(point => (point.cents - slope * point.time).powi(2))
-  slope_variance = residual_squares / F64(freedom) / time_squares
-  chance = Libm.erfc([slope.abs() / (2.0 * slope_variance).sqrt()])[0]
+  chance = chance_beyond(slope / slope_error(points, slope, freedom), freedom)
   if chance < max_chance { change } else { none }
 }
 
+// It has the first point's place.
+fn average(points: [Point]) -> Point {
+  Point {
+    place: points[0].place,
+    time: points.sum(point => point.time) / F64(points.size),
+    cents: points.sum(point => point.cents) / F64(points.size),
+  }
+}
+
 fn centered(points: [Point]) -> List<Point> {
-  mean_time = points.sum(point => point.time) / F64(points.size)
-  mean_cents = points.sum(point => point.cents) / F64(points.size)
-  points.map(point => Point { time: point.time - mean_time, cents: point.cents - mean_cents })
+  mean = average(points)
+  points.map(it => Point { ..it, time: it.time - mean.time, cents: it.cents - mean.cents })
+}
+
+// Two intervals of a chord share a voice, and so its error. They aren't separate evidence.
+fn one_for_each_chord(take points: List<Point>) -> List<Point> {
+  points.sort_by(point => (point.place.recording, point.place.chord))
+  points.chunks_by(point => point.place).map(average)
+}
+
+// The standard error of the slope. The usual estimate supposes that all chords are sung equally
+// loosely, and so makes too much of a shaky opening. Leaving out each chord in turn (the jackknife)
+// doesn't, but is rougher. This takes the larger of the two.
+fn slope_error(points: [Point], slope: F64, freedom: Int) -> F64 {
+  time_squares = points.sum(point => point.time.powi(2))
+  var usual = 0.0, jackknife = 0.0
+  for point in points {
+    residual = point.cents - slope * point.time
+    usual += residual.powi(2) / F64(freedom) / time_squares
+    jackknife += (point.time * residual / (time_squares - point.time.powi(2))).powi(2)
+  }
+
+  max(usual, jackknife).sqrt()
+}
+
+// The chance that Student's t is further from 0 than this, on either side. It's read from the
+// normal curve at an equivalent distance, which errs a little toward caution.
+fn chance_beyond(t: F64, freedom: Int) -> F64 {
+  log = Libm.log2([1.0 + t.powi(2) / F64(freedom)])[0] * pitch.ln_2
+  Libm.erfc([((F64(freedom) - 0.5) * log / 2.0).sqrt()])[0]
 }

@@ -1,3 +1,4 @@
+import random { Rng }
 import ./synthetic
 
 // The change in the bass-top fifth, if the top voice is bent by some cents at each position.
@@ -28,4 +29,54 @@ test "two pairs of voices that differ, one early and one late, aren't a trend" {
   rows = "200,243,\n".repeat(20) + ",200,247\n".repeat(20)
   recordings = [Recording.parse("song", "bass,middle,top\n{rows}")]
   expect change_in(intervals.find_all(recordings), recordings) is none
+}
+
+// Ways of singing a third that never really changes.
+table Steady    | recordings: Size | chords: Size {
+  fewest        | 1                | 14
+  sixteen       | 1                | 16
+  longer        | 1                | 40
+  doubled       | 1                | 16
+  loose_opening | 1                | 24
+  fragments     | 8                | 3
+}
+
+fn Steady.draw(self, edit rng: Rng) -> List<Interval> {
+  var members = List<Interval>()
+  for recording in 0..@recordings {
+    for chord in 0..@chords {
+      place = Place { recording, chord }
+      spread = if self != :loose_opening { 18.0 } else if chord < 4 { 25.0 } else { 8.0 }
+      size = synthetic.millicents(350.0 + spread * rng.normal())
+      members.push(Interval { place, pair: :bass_middle, size })
+
+      // The top is in unison with the middle, so the chord has the same error twice.
+      if self == :doubled { members.push(Interval { place, pair: :bass_top, size }) }
+    }
+  }
+
+  members
+}
+
+test "a steady interval is taken for a trend less than once in 1,000 times" {
+  set_time_limit(120s)
+  steady = each(Steady.all)
+  song = Recording.parse("song", "bass,middle,top\n{",,\n".repeat(steady.chords)}")
+  recordings = List.filled(steady.recordings, song)
+  var rng = random.new(1), false_alarms = 0
+  for _ in 0..40_000 {
+    if change_in(steady.draw(edit rng), recordings) is not none { false_alarms += 1 }
+  }
+
+  expect false_alarms < 40
+}
+
+test "a change of 30 cents in 60 chords is found at least nine times in ten" {
+  changes = List.filled_by(200, seed => change_with(seed, 60, 8.0, position => 30.0 * position))
+  expect changes.count(change => change is not none) >= 180
+}
+
+test "the chance agrees with a printed table of Student's t, and doesn't fall short of it" {
+  (t, freedom) = each((4.3178, 12), (-4.1405, 14), (3.6460, 30), (3.3735, 120))
+  expect 0.000999 < chance_beyond(t, freedom) < 0.00103
 }
