@@ -39,8 +39,10 @@
   with under one chance in 1,000 of that being luck. That takes at least 14 chords. The chance is
   for each habit, and supposes that one chord's error doesn't carry over to the next.
 - Drift is in whole cents, from the average pitch of the opening passage, and a chord has its
-  passage's drift. It's unknown where fewer than two voices come back to earlier notes, and unknown
-  throughout if it's known for under a third of the later passages.
+  passage's drift. The opening is the first passage in which two voices have three notes each.
+- Drift is unknown before the opening, and where fewer than two voices come back to notes that they
+  sang while it was known. So after a jump that it can't follow, it's unknown until the choir comes
+  back. It's unknown throughout if it's known for under a third of the later passages.
 - A habit has up to three example chords. Those within one spread of its size come first, then whole
   chords in which every interval is a habit, and then the closest.
 - Control characters in a label or a file's name are replaced, and `--list` marks any cell that a

@@ -2,8 +2,9 @@
 //
 // No scale is assumed. A singer comes back to the same few notes, so each passage is slid up and
 // down until it best matches what that voice sang before. Pitches here are in whole cents.
+import arrays
 import ./libm { Libm }
-import ./pitch
+import ./pitch { in_cents }
 import ./recording { Chord, Voice }
 
 // Enough notes to average out their errors, and too few for much drift among them.
@@ -31,19 +32,17 @@ pub fn track(chords: [Chord]) -> List<Passage> {
 
   // The choir also drifts within a passage, which misleads if the notes that come back are all at
   // one end of it. So a first look finds how fast it's drifting, and the second allows for that.
-  rough = follow(chords, List.filled(count, 0.0))
-  passages = follow(chords, List.filled_by(count, number => slope_around(rough, number)))
-  without_chance_matches(passages)
+  rough = follow(chords, List.filled(count, 0.0), :first)
+  without_chance_matches(follow(chords, slopes_of(rough), :second))
 }
 
 // Even aimless singing matches itself now and then. So if under a third of the passages after the
 // opening have a drift, none is believed.
 fn without_chance_matches(take passages: List<Passage>) -> List<Passage> {
-  if passages.is_empty() { return passages }
-
-  measured = passages[1..].count(passage => passage.drift is not none)
-  if 3 * measured < passages.size - 1 {
-    for edit passage in passages[1..] { passage.drift = none }
+  opening = passages.find_where(passage => passage.drift is not none) else return passages
+  later = passages[opening + 1..]
+  if 3 * later.count(passage => passage.drift is not none) < later.size {
+    for edit passage in passages[opening + 1..] { passage.drift = none }
   }
 
   passages
@@ -54,34 +53,67 @@ pub fn at_chord(passages: [Passage], chord: Size) -> Int? {
   passages[passages.partition_point(passage => passage.end <= chord)].drift
 }
 
+// The first look only has to find how fast the choir is moving, so it remembers every note. The
+// second gives the drift from the opening, so it remembers only notes that are tied to the opening.
+// Otherwise, a choir that had jumped would match its own new pitch, and seem not to have moved.
+type Look = first | second
+
 // Measures one passage for each slope, which is its own drift in cents per chord.
-fn follow(chords: [Chord], slopes: [F64]) -> List<Passage> {
+fn follow(chords: [Chord], slopes: [F64], look: Look) -> List<Passage> {
   bell = note_bell()
-  var memories = Voice.all.map(_ => Memory {}), passages = List<Passage>(), latest = 0
+  var memories = Voice.all.map(_ => Memory {}), passages = List<Passage>()
+  var has_opened = false, latest = 0
   for number, slope in slopes {
     start = number * chords.size / slopes.size
     end = (number + 1) * chords.size / slopes.size
-    parts = Voice.all.map(voice => leveled_notes(chords[start..end], voice, slope))
+    sung = leveled(chords[start..end], slope)
+    parts = parts_of(sung)
     votes = List.filled_by(parts.size, voice => memories[voice].best_shift(parts[voice], latest))
-    drift = if number == 0 { some(0) } else { shared_drift(votes, latest) }
 
-    // Where the drift is unknown, the notes still have to be remembered, so it follows the slope.
+    // A solo can't be the opening, since it takes two voices to match one.
+    is_opening = not has_opened and parts.count(notes => notes.size >= min_returns) >= 2
+    drift = if is_opening { some(0) } else { shared_drift(votes, latest) }
+    passages.push(Passage { start, end, drift })
+    has_opened = has_opened or is_opening
+    if not has_opened { continue }
+
+    // Where the drift is unknown, the slope says where to look for the next passage's.
     latest = drift else (latest + whole_cents(slope * F64(end - start)))
-    for voice, notes in parts {
+    kept = if is_opening or look == :first { sung[..] } else { anchored(sung, memories, drift) }
+    for voice, notes in parts_of(kept) {
       for note in notes { memories[voice].add(note - latest, bell) }
     }
-
-    passages.push(Passage { start, end, drift })
   }
 
   passages
 }
 
-// The drift in cents per chord across a passage and its neighbors, or 0 if that isn't known.
-fn slope_around(passages: [Passage], number: Size) -> F64 {
+// The chords that a passage's drift is known to hold for: those from the first to the last in which
+// two voices are on known notes. The choir may have jumped before or after them.
+fn anchored(sung: [Notes], memories: [Memory], drift: Int?) -> [Notes] {
+  shift = drift else return sung[..0]
+  are_known = sung.map(notes => {
+    [0, 1, 2].count(voice => notes[voice] is some(it) and memories[voice].knows(it - shift)) >= 2
+  })
+
+  first = are_known.find(true) else return sung[..0]
+  last = are_known.find_last_where(is_known => is_known) else panic("there's a first")
+  sung[first..last + 1]
+}
+
+// Each passage's drift in cents per chord. Where that isn't known, it's the average of the others.
+fn slopes_of(passages: [Passage]) -> List<F64> {
+  slopes = List.filled_by(passages.size, number => slope_around(passages, number))
+  known = slopes.filter_map(slope => slope)
+  average = if known.is_empty() { 0.0 } else { known.sum() / F64(known.size) }
+  slopes.map(slope => slope else average)
+}
+
+// The drift in cents per chord across a passage and its neighbors.
+fn slope_around(passages: [Passage], number: Size) -> F64? {
   nearby = passages[max(number - 1, 0)..min(number + 2, passages.size)]
   known = nearby.filter_map(passage => passage.drift.map(drift => (passage.start, drift)))
-  if known.size < 2 { return 0.0 }
+  if known.size < 2 { return none }
 
   (first_chord, first_drift) = known[0]
   (last_chord, last_drift) = known[known.size - 1]
@@ -103,16 +135,21 @@ fn shared_drift(votes: [Int?], latest: Int) -> Int? {
   votes.map(vote => vote else latest).sorted()[1]
 }
 
-// One voice's notes in a passage, as they would have been sung at its middle.
-fn leveled_notes(chords: [Chord], voice: Voice, slope: F64) -> List<Int> {
-  middle = F64(chords.size - 1) / 2.0
-  var notes = List<Int>()
-  for at, chord in chords {
-    note = chord.note(voice) else continue
-    notes.push(whole_cents(pitch.in_cents(note.pitch) - slope * (F64(at) - middle)))
-  }
+// A chord's pitches, in the order of Voice.
+type Notes = [Int?; 3]
 
-  notes
+// A passage's chords, as they would have been sung at its middle.
+fn leveled(chords: [Chord], slope: F64) -> List<Notes> {
+  middle = F64(chords.size - 1) / 2.0
+  List.filled_by(chords.size, at => {
+    moved = slope * (F64(at) - middle)
+    arrays.map(chords[at].notes, note => note.map(it => whole_cents(in_cents(it.pitch) - moved)))
+  })
+}
+
+// The notes that each voice sang.
+fn parts_of(sung: [Notes]) -> List<List<Int>> {
+  Voice.all.map(voice => sung.filter_map(notes => notes[Int(voice)]))
 }
 
 fn whole_cents(cents: F64) -> Int {
@@ -136,6 +173,8 @@ fn Memory.add(edit self, note: Int, bell: [F64]) {
 
 fn Memory.familiarity(self, note: Int) -> F64 { @heights.get(note) else 0.0 }
 
+fn Memory.knows(self, note: Int) -> Bool { @familiarity(note) >= min_familiarity }
+
 // How well a shift explains these notes as known ones. It's a product, since in a sum the voice's
 // favorite note would drown out the rest. The floor keeps one new note from ruling a shift out.
 fn Memory.likelihood(self, notes: [Int], shift: Int) -> F64 {
@@ -152,7 +191,7 @@ fn Memory.best_shift(self, notes: [Int], latest: Int) -> Int? {
   // A best shift at either end is only the slope of a match that's further away.
   if (best - latest).abs() == max_step { return none }
 
-  returns = notes.count(note => @familiarity(note - best) >= min_familiarity)
+  returns = notes.count(note => @knows(note - best))
   if returns < min_returns { return none }
 
   // A voice that has been everywhere matches at every shift, which shows nothing.

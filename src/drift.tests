@@ -16,13 +16,34 @@ const precisions = [(0.0, 5.0), (8.0, 16.0)]
 // True if most passages are measured, and each of those is close to the true drift.
 fn follows(rows: [List<F64>], tolerance: F64, true_drift: fn(F64) -> F64) -> Bool {
   passages = passages_of(rows)
-  middle = passages.map(passage => F64(passage.start + passage.end - 1) / F64(2 * rows.size))
+  are_close(passages, tolerance, true_drift) and are_mostly_known(passages)
+}
+
+// A melody may leave its known notes for a while, and then has no drift. So every song's drifts
+// have to be close, but how many are known is counted over all of the songs.
+fn follows_songs(
+  song: fn(Int) -> List<List<F64>>,
+  tolerance: F64,
+  true_drift: fn(F64) -> F64,
+) -> Bool {
+  tracks = List.filled_by(8, seed => passages_of(song(seed)))
+  tracks.all(passages => are_close(passages, tolerance, true_drift))
+    and are_mostly_known(tracks.flat_map(passages => passages))
+}
+
+fn are_close(passages: [Passage], tolerance: F64, true_drift: fn(F64) -> F64) -> Bool {
+  chords = passages[passages.size - 1].end
+  middle = passages.map(passage => F64(passage.start + passage.end - 1) / F64(2 * chords))
   for at, passage in passages {
     drift = passage.drift else continue
     expected = true_drift(middle[at]) - true_drift(middle[0])
     if (F64(drift) - expected).abs() > tolerance { return false }
   }
 
+  true
+}
+
+fn are_mostly_known(passages: [Passage]) -> Bool {
   5 * passages.count(passage => passage.drift is not none) >= 4 * passages.size
 }
 
@@ -47,6 +68,92 @@ test "one voice that slides alone isn't shared drift" {
   sliding =
     synthetic.bent(rows, (position, voice) => if voice == slider { 90.0 * position } else { 0.0 })
   expect follows(sliding, 12.0, _ => 0.0)
+}
+
+fn varied_slide(seed: Int, total: F64, error: F64) -> List<List<F64>> {
+  synthetic.bent(synthetic.varied_song(seed, 160, error), (position, _) => total * position)
+}
+
+test "a slide is followed through an uneven scale, changing chords and loose singing" {
+  // A few opening notes are all that later passages are measured from, so their errors carry
+  // through the song. When notes are off by 20 cents, that alone can come to 35.
+  (error, tolerance) = each((8.0, 16.0), (15.0, 30.0), (20.0, 45.0))
+  total = each(-300.0, 0.0, 100.0)
+  expect follows_songs(seed => varied_slide(seed, total, error), tolerance, at => total * at)
+}
+
+// A song that slides by `total` cents, while the voices in `resting` take turns of five chords.
+fn slide_with_rests(seed: Int, total: F64, resting: [Int]) -> List<List<F64>> {
+  var rows = varied_slide(seed, total, error: 8.0)
+  for at in 0..rows.size { rows[at][resting[at / 5 % resting.size]] = synthetic.silence }
+  rows
+}
+
+const rests: List<List<Int>> = [[0], [1], [2], [0, 1, 2]]
+
+test "a slide is followed in a duet, and when the voices take turns to rest" {
+  resting = each(rests)
+  total = each(-200.0, 60.0)
+  expect follows_songs(
+    seed => slide_with_rests(seed, total, resting),
+    16.0,
+    position => total * position,
+  )
+}
+
+test "a slide that goes on through a solo is picked up after it" {
+  rows = synthetic.bent(synthetic.varied_song(each(0..4), 320, error: 8.0), (position, voice) => {
+    if voice != 1 and 0.4 <= position < 0.5 { synthetic.silence } else { -600.0 * position }
+  })
+
+  expect passages_of(rows)[16..20].all(passage => passage.drift is none)
+  expect follows(rows, 16.0, position => -600.0 * position)
+}
+
+test "after an opening solo, drift is measured from where the choir comes in" {
+  rows = ",245,\n".repeat(16) + "200,245,300\n".repeat(8) + "196.564,240.791,294.846\n".repeat(8)
+  passages = track(Recording.parse("song", "bass,middle,top\n{rows}").chords)
+  expect passages.map(passage => passage.drift) == [none, none, 0, -30]
+}
+
+fn with_jump(rows: [List<F64>], first_chord: Int, cents: F64) -> List<List<F64>> {
+  jump_position = F64(first_chord) / F64(rows.size)
+  synthetic.bent(rows, (position, _) => if position >= jump_position { cents } else { 0.0 })
+}
+
+test "a sudden jump that's within the limit is followed" {
+  cents = each(-40.0, 25.0)
+  rows = with_jump(synthetic.varied_song(each(0..4), 160, error: 8.0), 80, cents)
+  expect follows(rows, 16.0, position => if position >= 0.5 { cents } else { 0.0 })
+}
+
+// The new pitches were once remembered as new notes, and then matched with no drift at all.
+test "after a jump that's past the limit, the drift is right or unknown" {
+  cents = each(-60.0, -80.0, 70.0)
+  first_chord = each(80, 83, 85)
+  song = synthetic.song(each(0..6), 160, georgian_step, error: 8.0)
+  passages = passages_of(with_jump(song, first_chord, cents))
+  for passage in passages {
+    drift = F64(passage.drift else continue)
+
+    // The passage that has the jump may be anywhere between the two pitches.
+    at_start = if passage.start >= first_chord { cents } else { 0.0 }
+    at_end = if passage.end > first_chord { cents } else { 0.0 }
+    expect min(at_start, at_end) - 16.0 <= drift <= max(at_start, at_end) + 16.0
+  }
+}
+
+test "a choir that jumps away and comes back is followed again" {
+  away = with_jump(synthetic.varied_song(each(0..4), 320, error: 8.0), 120, -80.0)
+  rows = with_jump(away, 144, 80.0)
+  expect passages_of(rows)[15..18].all(passage => passage.drift is none)
+  expect follows(rows, 16.0, _ => 0.0)
+}
+
+test "a jump to near another note of the scale is taken for a move to that note" {
+  song = synthetic.song(each(0..4), 160, georgian_step, error: 8.0)
+  rows = with_jump(song, 80, 20.0 - georgian_step)
+  expect follows(rows, 16.0, position => if position >= 0.5 { 20.0 } else { 0.0 })
 }
 
 test "a melody that only climbs has no drift to measure" {

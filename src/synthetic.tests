@@ -34,6 +34,27 @@ pub fn song(seed: Int, chords: Size, step: F64, error: F64) -> List<List<F64>> {
   rows
 }
 
+const uneven_scale = [0, 204, 350, 498, 702, 860, 1010]
+
+// How many steps the middle and the top are above the bass.
+const shapes = [(2, 4), (2, 4), (3, 4), (4, 7)]
+
+// Like `song`, but its scale has steps of 146 to 204 cents, and its chords have several shapes.
+pub fn varied_song(seed: Int, chords: Size, error: F64) -> List<List<F64>> {
+  var rng = random.new(seed), rows = List<List<F64>>(), degree = 2
+  for _ in 0..chords {
+    degree = (degree + rng.between(-1, 1)).clamp(0, 4)
+    (middle, top) = shapes[rng.below(shapes.size)]
+    degrees = [degree, degree + middle, degree + top]
+    rows.push(degrees.map(it => F64(it / 7 * 1200 + uneven_scale[it % 7]) + error * rng.normal()))
+  }
+
+  rows
+}
+
+// A voice that's moved by this many cents has 0 hertz, and so is silent.
+pub const silence = -F64.infinity()
+
 // Moves each voice of each chord by `cents(position, voice)`. A position goes from 0 up to 1.
 pub fn bent(rows: [List<F64>], cents: fn(F64, Int) -> F64) -> List<List<F64>> {
   List.filled_by(rows.size, at => {
