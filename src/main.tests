@@ -142,6 +142,21 @@ test "each recording has its own drift, which is taken out of its example chords
   })
 }
 
+test "a choir that drops too far at once keeps its habits, and its drift is unknown"
+    with scenarios {
+  rows = synthetic.song(1, 160, 1200.0 / 7.0, error: 8.0)
+  dropping = synthetic.bent(rows, (position, _) => if position < 0.5 { 0.0 } else { -80.0 })
+  steady = synthetic.as_table(rows)
+  drop = synthetic.as_table(dropping)
+  with_files([("steady", steady), ("drop", drop)], () => {
+    printed = run_command("drop").stdout
+    expect section(printed, "TUNING") == section(run_command("steady").stdout, "TUNING")
+    expect section(printed, "SHARED DRIFT").lines()[1]
+      == "drop: -2 by line 74. Known in 9 of 20 passages. Unknown from line 82 on."
+    expect run_command("--list drop").stdout.lines()[241..].all(row => row.split(',').get(5) == "")
+  })
+}
+
 test "an interval that changes during the performance is marked as not stable" with scenarios {
   rows = synthetic.song(1, 100, 1200.0 / 7.0, error: 0.0)
   sagging =

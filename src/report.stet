@@ -97,7 +97,7 @@ fn drift_text(recording: Recording, passages: [Passage]) -> Text {
     passage.drift.map(cents => (recording.chords[passage.start].line, cents))
   })
 
-  // The opening passage is always known, since it's what the others are measured from.
+  // The opening passage alone says nothing, since it's what the others are measured from.
   if known.size < 2 { return "{name}: unknown, since too few notes come back.\n" }
 
   var lines: List<Text> = ["  from line"], drifts: List<Text> = ["  drift"]
@@ -111,7 +111,15 @@ fn drift_text(recording: Recording, passages: [Passage]) -> Text {
   (last_line, last_drift) = known[known.size - 1]
   table_text = unicode.format_table([lines, drifts], [Align.left] + List.filled(shown, Align.right))
   "{name}: {signed(last_drift)} by line {last_line}. "
-    + "Known in {known.size} of {passages.size} passages.\n{table_text}"
+    + "Known in {known.size} of {passages.size} passages.{unknown_ending(recording, passages)}\n"
+    + table_text
+}
+
+// Without this, the last drift that's known could be taken for where the performance ended.
+fn unknown_ending(recording: Recording, passages: [Passage]) -> Text {
+  last_known = passages.find_last_where(passage => passage.drift is not none) else return ""
+  next = passages.get(last_known + 1) else return ""
+  " Unknown from line {recording.chords[next.start].line} on."
 }
 
 fn rare_section(found: Tuning) -> Text {
