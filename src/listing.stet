@@ -4,35 +4,98 @@ import printf
 import ./findings { Findings }
 import ./intervals { Interval }
 import ./pitch
+import ./tuning { Assignment, chords_in, is_assigned, times_in }
 
 // The clusters have the same names as in the report, and the rows are in the order sung.
 pub fn write(found: Findings) -> Text {
-  var entries = List<(Interval, Text)>()
-  for at, habit in found.tuning.habits {
-    for member in habit.members { entries.push((member, "habit {at + 1}")) }
+  // After the heading, each entry is written in turn.
+  claim csv.Writer.write_row.calls.size == 1 + entries_of(found).size
+  claim before csv.Writer.write_row(_, cells) {
+    csv.Writer.write_row.calls.size == 0
+      or cells == cells_of(found, entries_of(found)[csv.Writer.write_row.calls.size - 1])[..]
   }
-
-  for at, cluster in found.tuning.rare {
-    for member in cluster.members { entries.push((member, "rare {at + 1}")) }
-  }
-
-  for interval in found.tuning.unassigned { entries.push((interval, "unassigned")) }
-  entries.sort_by(((it, _)) => (it.place.recording, it.place.chord, Int(it.pair)))
 
   var writer = csv.Writer.for_people(',', line_ending: :lf)
   writer.write_row(["file", "line", "label", "voices", "cents", "drift", "cluster"])
-  for (interval, cluster) in entries {
-    chord = found.chord_at(interval.place)
-    writer.write_row([
-      printf.replace_control_chars(found.recordings[interval.place.recording].name),
-      "{chord.line}",
-      printf.replace_control_chars(chord.label),
-      interval.pair.title,
-      pitch.in_cents(interval.size).to_fixed(3),
-      found.drift_at(interval.place).map(cents => "{cents}") else "",
-      cluster,
-    ])
+  for entry in entries_of(found) { writer.write_row(cells_of(found, entry)) }
+  writer.take_text()
+}
+
+data Entry { interval: Interval, assignment: Assignment }
+
+spec fn times_entered(entries: [Entry], interval: Interval) -> Int {
+  entries.count(entry => entry.interval == interval)
+}
+
+fn entries_of(found: Findings) -> List<Entry> {
+  // Each interval that was sung has one row, which names its own cluster, and there are no others.
+  claim every interval: Interval {
+    times_entered(result, interval)
+      == if intervals.was_sung(interval, found.recordings) { 1 } else { 0 }
   }
 
-  writer.take_text()
+  claim every entry in result { is_assigned(found.tuning, entry.interval, entry.assignment) }
+
+  // No row calls a cluster with too few examples a habit.
+  claim every entry in result {
+    if entry.assignment is :habit(at) {
+      chords_in(found.tuning.habits[at]) >= found.tuning.min_examples
+    }
+  }
+
+  var entries = List<Entry>()
+  for at, habit in found.tuning.habits {
+    invariant every it: Interval {
+      times_entered(entries, it) == times_in(found.tuning.habits[..at], it)
+    }
+
+    entries.append(entered_as(habit.members, :habit(at)))
+  }
+
+  for at, cluster in found.tuning.rare {
+    invariant every it: Interval {
+      times_entered(entries, it)
+        == times_in(found.tuning.habits, it) + times_in(found.tuning.rare[..at], it)
+    }
+
+    entries.append(entered_as(cluster.members, :rare(at)))
+  }
+
+  entries.append(entered_as(found.tuning.unassigned, :unassigned))
+  entries.sort_by(entry => order_sung(entry.interval))
+  entries
+}
+
+fn entered_as(members: [Interval], assignment: Assignment) -> List<Entry> {
+  claim every it: Interval {
+    times_entered(result, it) == members.count(member => member == it)
+  }
+
+  claim every entry in result {
+    members.has(entry.interval) and entry.assignment == assignment
+  }
+
+  members.map(interval => Entry { interval, assignment })
+}
+
+fn order_sung(it: Interval) -> (Size, Size, Int) {
+  (it.place.recording, it.place.chord, Int(it.pair))
+}
+
+fn cells_of(found: Findings, entry: Entry) -> [Text; 7] {
+  // The size isn't snapped, or replaced by its cluster's.
+  claim result[4] == pitch.in_cents(entry.interval.size).to_fixed(3)
+  claim result[6] == entry.assignment.title()
+
+  interval = entry.interval
+  chord = found.chord_at(interval.place)
+  [
+    printf.replace_control_chars(found.recordings[interval.place.recording].name),
+    "{chord.line}",
+    printf.replace_control_chars(chord.label),
+    interval.pair.title,
+    pitch.in_cents(interval.size).to_fixed(3),
+    found.drift_at(interval.place).map(cents => "{cents}") else "",
+    entry.assignment.title(),
+  ]
 }

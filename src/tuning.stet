@@ -34,7 +34,7 @@ pub fn Cluster.sung_by(self, pair: Pair) -> Cluster? {
 // A chord is one example, even if two of its intervals are in the cluster.
 pub fn Cluster.example_count(self) -> Size { Set.of(@members.map(member => member.place)).size }
 
-spec fn chords_in(cluster: Cluster) -> Int {
+pub spec fn chords_in(cluster: Cluster) -> Int {
   Set.of(cluster.members.map(member => member.place)).size
 }
 
@@ -48,7 +48,7 @@ pub type Tuning {
   claim every habit in @habits { chords_in(habit) >= @min_examples }
   claim every cluster in @rare { chords_in(cluster) < @min_examples }
 
-spec fn times_in(clusters: [Cluster], interval: Interval) -> Int {
+pub spec fn times_in(clusters: [Cluster], interval: Interval) -> Int {
   clusters.sum(cluster => cluster.members.count(it => it == interval))
 }
 
@@ -56,6 +56,29 @@ pub spec fn times_listed(tuning: Tuning, interval: Interval) -> Int {
   times_in(tuning.habits, interval)
     + times_in(tuning.rare, interval)
     + tuning.unassigned.count(it => it == interval)
+}
+
+// Where an interval was put. A cluster is given by its position among the habits, or the rare ones.
+pub type Assignment = habit(Size) | rare(Size) | unassigned
+
+// What both the report and the list call it.
+pub fn Assignment.title(self) -> Text {
+  // Nothing but a habit is called one.
+  claim result.starts_with("habit") == (self is :habit(_))
+
+  match self {
+    :habit(at) => "habit {at + 1}"
+    :rare(at) => "rare {at + 1}"
+    :unassigned => "unassigned"
+  }
+}
+
+pub spec fn is_assigned(tuning: Tuning, interval: Interval, assignment: Assignment) -> Bool {
+  match assignment {
+    :habit(at) => at < tuning.habits.size and tuning.habits[at].members.has(interval)
+    :rare(at) => at < tuning.rare.size and tuning.rare[at].members.has(interval)
+    :unassigned => tuning.unassigned.has(interval)
+  }
 }
 
 // `max_spread` is in cents. Clusters come from the lowest up.
