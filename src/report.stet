@@ -8,15 +8,29 @@ import ./pitch { Millicents }
 import ./recording { Chord, Recording }
 import ./rehearsal
 import ./trend
-import ./tuning { Cluster, Tuning }
+import ./tuning { Assignment, Cluster, Tuning, chords_in }
 
 // How many of a recording's passages are shown, so that its drift fits on one line.
 const passages_shown = 10
 
 pub fn write(found: Findings) -> Text {
+  // Wherever a cluster is shown, it has its own name, and one that's called a habit has enough
+  // examples. Only such a habit has chords for rehearsal.
+  claim before cluster_row(name, cluster) { deserves_name(found.tuning, cluster, name) }
+  claim before example_row(_, number, _, example) {
+    tuning.is_assigned(found.tuning, example, :habit(number))
+      and chords_in(found.tuning.habits[number]) >= found.tuning.min_examples
+      and intervals.was_sung(example, found.recordings)
+  }
+
+  // No cluster or unassigned interval is left out.
+  claim result.contains(habits_section(found.tuning))
+  claim result.contains(rare_section(found.tuning))
+  claim result.contains(unassigned_section(found))
+
   sections = [
     summary(found.recordings, found.tuning),
-    habits_section(found),
+    habits_section(found.tuning) + unstable_habits_text(found),
     examples_section(found),
     drift_section(found),
     rare_section(found.tuning),
@@ -24,6 +38,14 @@ pub fn write(found: Findings) -> Text {
   ]
 
   sections.filter(section => not section.is_empty()).join("\n")
+}
+
+spec fn deserves_name(found: Tuning, cluster: Cluster, name: Assignment) -> Bool {
+  match name {
+    :habit(at) => found.habits.get(at) == cluster and chords_in(cluster) >= found.min_examples
+    :rare(at) => found.rare.get(at) == cluster
+    :unassigned => false
+  }
 }
 
 fn summary(recordings: [Recording], found: Tuning) -> Text {
@@ -41,12 +63,17 @@ fn summary(recordings: [Recording], found: Tuning) -> Text {
     """
 }
 
-fn habits_section(found: Findings) -> Text {
-  habits = found.tuning.habits
-  if habits.is_empty() { return "TUNING HABITS\nNone.\n" }
+fn habits_section(found: Tuning) -> Text {
+  claim found.habits.is_empty()
+    or (result.starts_with("TUNING HABITS") and result.ends_with(cluster_table(habit_rows(found))))
 
-  var text = "TUNING HABITS\n{cluster_table("habit", habits)}"
-  for at, habit in habits {
+  if found.habits.is_empty() { return "TUNING HABITS\nNone.\n" }
+  "TUNING HABITS\n{cluster_table(habit_rows(found))}"
+}
+
+fn unstable_habits_text(found: Findings) -> Text {
+  var text = ""
+  for at, habit in found.tuning.habits {
     change = trend.change_in(habit.members, found.recordings) else continue
     verb = if change > 0.0 { "widens" } else { "narrows" }
     text.add("Habit {at + 1} isn't stable: it {verb} by about {change.abs().to_fixed(0)} cents ")
@@ -63,13 +90,17 @@ fn examples_section(found: Findings) -> Text {
   var rows: List<List<Text>> = [["", "chord", "voices", "cents", "as sung", "without drift"]]
   for number, habit in found.tuning.habits {
     for at, example in rehearsal.examples(habit, models) {
-      title: Text = if at == 0 { "habit {number + 1}" } else { "" }
-      rows.push([title] + interval_cells(found, example) + frequency_cells(found, example.place))
+      rows.push(example_row(found, number, is_first: at == 0, example))
     }
   }
 
   heading = "CHORDS FOR REHEARSAL (bass, middle and top, in hertz)"
   "{heading}\n{unicode.format_table(rows, [:left, :left, :left, :right])}"
+}
+
+fn example_row(found: Findings, habit: Size, is_first: Bool, example: Interval) -> List<Text> {
+  title: Text = if is_first { Assignment.habit(habit).title() } else { "" }
+  [title] + interval_cells(found, example) + frequency_cells(found, example.place)
 }
 
 // A chord as it was sung, and moved back to the pitch at which its performance began.
@@ -123,42 +154,74 @@ fn unknown_ending(recording: Recording, passages: [Passage]) -> Text {
 }
 
 fn rare_section(found: Tuning) -> Text {
+  claim found.rare.is_empty()
+    or (result.starts_with("RARE CLUSTERS") and result.ends_with(cluster_table(rare_rows(found))))
+
   if found.rare.is_empty() { return "" }
-  "RARE CLUSTERS, WITH TOO FEW EXAMPLES TO TEACH\n{cluster_table("rare", found.rare)}"
+  "RARE CLUSTERS, WITH TOO FEW EXAMPLES TO TEACH\n{cluster_table(rare_rows(found))}"
+}
+
+fn habit_rows(found: Tuning) -> List<List<Text>> {
+  claim result.size == found.habits.size
+  claim every at, habit in found.habits { result[at] == cluster_row(:habit(at), habit) }
+
+  List.filled_by(found.habits.size, at => cluster_row(:habit(at), found.habits[at]))
+}
+
+fn rare_rows(found: Tuning) -> List<List<Text>> {
+  claim result.size == found.rare.size
+  claim every at, cluster in found.rare { result[at] == cluster_row(:rare(at), cluster) }
+
+  List.filled_by(found.rare.size, at => cluster_row(:rare(at), found.rare[at]))
 }
 
 // Under each pair of voices are its own average, and how often it sang the interval.
-fn cluster_table(kind: Str, clusters: [Cluster]) -> Text {
-  var rows: List<List<Text>> = [["", "cents", "spread", "chords"]]
-  for pair in Pair.all { rows[0].push(pair.title) }
-  for at, cluster in clusters {
-    var row: List<Text> = [
-      "{kind} {at + 1}",
-      cents_text(cluster.center),
-      cluster.spread().to_fixed(1),
-      "{cluster.example_count()}",
-    ]
+fn cluster_row(name: Assignment, cluster: Cluster) -> List<Text> {
+  claim result.size >= 4 and result[0] == name.title()
+  claim result[1] == pitch.in_cents(cluster.center).to_fixed(1)
+  claim result[3].bytes == signed_decimal(chords_in(cluster))
 
-    for pair in Pair.all {
-      part = cluster.sung_by(pair)
-      row.push(part.map(it => "{cents_text(it.center)} ({it.members.size})") else "-")
-    }
+  whole: List<Text> = [
+    name.title(),
+    cents_text(cluster.center),
+    cluster.spread().to_fixed(1),
+    "{cluster.example_count()}",
+  ]
 
-    rows.push(row)
-  }
+  whole + Pair.all.map(pair => {
+    cluster.sung_by(pair).map(it => "{cents_text(it.center)} ({it.members.size})") else "-"
+  })
+}
 
-  unicode.format_table(rows, [:left, :right, :right, :right, :left, :left, :left])
+fn cluster_table(rows: [List<Text>]) -> Text {
+  var heading: List<Text> = ["", "cents", "spread", "chords"]
+  for pair in Pair.all { heading.push(pair.title) }
+  unicode.format_table([heading] + rows, [:left, :right, :right, :right, :left, :left, :left])
 }
 
 fn unassigned_section(found: Findings) -> Text {
-  if found.tuning.unassigned.is_empty() { return "" }
+  claim found.tuning.unassigned.is_empty()
+    or result.ends_with(interval_table(unassigned_rows(found)))
 
-  var rows: List<List<Text>> = [["chord", "voices", "cents"]]
-  for interval in found.tuning.unassigned { rows.push(interval_cells(found, interval)) }
-  "UNASSIGNED INTERVALS\n{unicode.format_table(rows, [:left, :left, :right])}"
+  if found.tuning.unassigned.is_empty() { return "" }
+  "UNASSIGNED INTERVALS\n{interval_table(unassigned_rows(found))}"
+}
+
+fn unassigned_rows(found: Findings) -> List<List<Text>> {
+  claim result.size == found.tuning.unassigned.size
+  claim every at, stray in found.tuning.unassigned { result[at] == interval_cells(found, stray) }
+
+  found.tuning.unassigned.map(interval => interval_cells(found, interval))
+}
+
+fn interval_table(rows: [List<Text>]) -> Text {
+  heading: List<Text> = ["chord", "voices", "cents"]
+  unicode.format_table([heading] + rows, [:left, :left, :right])
 }
 
 fn interval_cells(found: Findings, interval: Interval) -> List<Text> {
+  claim result.size == 3 and result[2] == pitch.in_cents(interval.size).to_fixed(1)
+
   [place_text(found, interval.place), interval.pair.title, cents_text(interval.size)]
 }
 
