@@ -60,6 +60,16 @@ fn run(options: Options) {
     recording.parse_frequency never failed and read_recording never failed
   }
 
+  // What's printed is the report or the list, by the director's own requirement.
+  claim before io.write_stdout(printed) {
+    (any report.write(shown) returned text {
+      printed == text.bytes and shown.tuning.min_examples == options.min_examples
+    })
+      or (any listing.write(shown) returned text {
+        printed == text.bytes and shown.tuning.min_examples == options.min_examples
+      })
+  }
+
   refuse_repeats(options.files)
   recordings = options.files.map(file => read_recording(file))
   found = Findings.of(recordings, options.min_examples, options.max_spread)
