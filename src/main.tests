@@ -1,4 +1,6 @@
 // These tests run the real main, with the real C library, on a simulated machine.
+import csv
+import random
 import server/scenarios { CommandResult, run_command, start_command }
 import ./pitch { Hertz }
 import ./synthetic
@@ -225,4 +227,156 @@ test "any frequencies give a report, and a row for each pair that sang" (chords:
   found = Findings.of([Recording.parse("song", text)], 2, 50.0)
   expect report.write(found).contains("Usable intervals: {pairs}.")
   expect listing.write(found).lines().size == 1 + pairs
+}
+
+// Where the middle and the top may be, in cents above the bass. Some are close to the piano's
+// notes.
+const chord_shapes = [
+  (350.0, 702.0),
+  (497.0, 702.0),
+  (702.0, 702.0),
+  (860.0, 1195.0),
+  (396.0, -104.0),
+]
+
+// A few chords of each shape and a few aimless ones, in any order, with some voices silent (0 Hz).
+fn drawn_chords(edit rng: random.Rng) -> List<List<F64>> {
+  var sung = List<(F64, F64)>(), chords = List<List<F64>>()
+  for shape in chord_shapes { sung.grow_by(rng.below(7), shape) }
+  for _ in 0..rng.below(3) { sung.push((1200.0 * rng.float(), 1200.0 * rng.float())) }
+  rng.shuffle(edit sung)
+  for (middle, top) in sung {
+    bass = 100.0 + 80.0 * rng.float()
+    chords.push([0.0, middle, top].map(cents => {
+      if rng.chance(0.1) { 0.0 } else { bass * ((cents + 4.0 * rng.normal()) / 1200.0).exp2() }
+    }))
+  }
+
+  chords
+}
+
+// `chord` is a file and a line, as in "one:2".
+data Sung { chord: Text, voices: Text, cents: F64, hertz: Text, cluster: Text = "" }
+
+// Works out the usable intervals with none of the program's code.
+fn plain_intervals(file: Str, chords: [List<F64>]) -> List<Sung> {
+  var all_sung = List<Sung>()
+  for at, chord in chords {
+    hertz = chord.map(it => if it == 0.0 { "-" } else { it.to_fixed(2) }).join(" ")
+    for (voices, a, b) in [("bass-middle", 0, 1), ("middle-top", 1, 2), ("bass-top", 0, 2)] {
+      if chord[a] == 0.0 or chord[b] == 0.0 { continue }
+      cents = (1200.0 * (chord[a] / chord[b]).log2()).abs()
+      all_sung.push(Sung { chord: "{file}:{at + 2}", voices, cents, hertz })
+    }
+  }
+
+  all_sung
+}
+
+// Checks that the list has just these intervals, and returns them with the clusters that it gives.
+fn with_listed_clusters(all_sung: [Sung], list: Str) -> List<Sung> {
+  rows = csv.rows(list, ',')
+  expect rows.size == 1 + all_sung.size
+  List.filled_by(all_sung.size, at => {
+    row = rows[at + 1]
+    expect "{row[0]}:{row[1]}" == all_sung[at].chord and row[3] == all_sung[at].voices
+    expect is_within(row[4], 0.0011, all_sung[at].cents)
+    Sung { ..all_sung[at], cluster: row[6] }
+  })
+}
+
+fn is_within(cell: Str, tolerance: F64, expected: F64) -> Bool {
+  cell.to_float() is some(number) and (number - expected).abs() <= tolerance
+}
+
+// The rows of the table under a heading, without their empty cells.
+fn table_under(printed: Str, heading: Str) -> List<List<Text>> {
+  if not printed.contains(heading) { return [] }
+
+  part = section(printed, heading)
+  lines = part.lines()[2..].filter(line => not line.contains("isn't stable"))
+  lines.map(line => line.split_text("  ").map(cell => "{cell.trim()}").filter(cell => cell != ""))
+}
+
+// Checks a table of clusters against the list, and returns how many chords each one has.
+fn checked_clusters(rows: [List<Text>], kind: Str, listed: [Sung]) -> List<Int> {
+  names = List.filled_by(rows.size, at => "{kind} {at + 1}")
+  expect rows.map(row => row[0]) == names
+  expect Set.of(listed.map(it => it.cluster).filter(it => it.starts_with(kind))) == Set.of(names)
+  rows.map(row => {
+    members = listed.filter(it => it.cluster == row[0])
+    chords = Set.of(members.map(it => it.chord)).size
+    average = members.sum(it => it.cents) / F64(members.size)
+    variance = members.sum(it => (it.cents - average).powi(2)) / F64(max(members.size - 1, 1))
+    expect is_within(row[1], 0.052, average) and is_within(row[2], 0.052, variance.sqrt())
+    expect row[3] == "{chords}"
+    for at, voices in ["bass-middle", "middle-top", "bass-top"] {
+      expect shows_part(row[4 + at], members.filter(it => it.voices == voices))
+    }
+
+    Int(chords)
+  })
+}
+
+fn shows_part(cell: Str, part: [Sung]) -> Bool {
+  if part.is_empty() { return cell == "-" }
+
+  (cents, count) = cell.cut(' ')
+  count == "({part.size})" and is_within(cents, 0.052, part.sum(it => it.cents) / F64(part.size))
+}
+
+fn shows_interval(cells: [Text], sung: Sung) -> Bool {
+  cells[0] == sung.chord and cells[1] == sung.voices and is_within(cells[2], 0.052, sung.cents)
+}
+
+// Checks that each example is listed under its own habit, and returns how many habits have any.
+fn checked_examples(take rows: List<List<Text>>, listed: [Sung]) -> Int {
+  var habits = 0
+  for edit row in rows {
+    if row[0] == "habit {habits + 1}" {
+      habits += 1
+      _ = row.remove(0)
+    }
+
+    example = listed.first_where(it => shows_interval(row, it)) else panic("it was sung")
+    expect example.cluster == "habit {habits}" and row[3] == example.hertz
+  }
+
+  habits
+}
+
+test "the report and the list agree with each other, and with what was sung" with scenarios {
+  set_time_limit(120s)
+  var rng = random.new(each(0..80)), tables = List<Text>(), all_sung = List<Sung>()
+  required = rng.between(1, 20)
+  for file in ["one", "two"] {
+    chords = drawn_chords(edit rng)
+    tables.push("bass,middle,top\n" + chords.map(it => "{it[0]},{it[1]},{it[2]}\n").join(""))
+    all_sung.append(plain_intervals(file, chords))
+  }
+
+  with_files([("one", tables[0]), ("two", tables[1])], () => {
+    arguments = "--min-examples {required} one two"
+    listed = with_listed_clusters(all_sung, run_command("--list {arguments}").stdout)
+    printed = run_command(arguments).stdout
+
+    habits = checked_clusters(table_under(printed, "TUNING HABITS"), "habit", listed)
+    rare = checked_clusters(table_under(printed, "RARE CLUSTERS"), "rare", listed)
+    expect habits.all(chords => chords >= required) and rare.all(chords => chords < required)
+    expect checked_examples(table_under(printed, "CHORDS FOR REHEARSAL"), listed) == habits.size
+
+    strays = listed.filter(it => it.cluster == "unassigned")
+    rows = table_under(printed, "UNASSIGNED")
+    expect rows.size == strays.size
+    for at, stray in strays { expect shows_interval(rows[at], stray) }
+
+    in_habits = listed.count(it => it.cluster.starts_with("habit"))
+    in_rare = listed.count(it => it.cluster.starts_with("rare"))
+    expect in_habits + in_rare + strays.size == listed.size
+    expect printed.contains("supports {habits.size + rare.size} cluster")
+    expect printed.contains(
+      "Usable intervals: {listed.size}. In habits: {in_habits}. In rare clusters: {in_rare}. "
+        + "Unassigned: {strays.size}."
+    )
+  })
 }
