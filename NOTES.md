@@ -31,6 +31,7 @@
 - The three pairs of voices are clustered together.
 - Two intervals need a valley between them to be two clusters. That takes about 2.7 spreads, and at
   least 14 cents. One or two intervals alone are too few to show a cluster.
+- A cluster has to be twice as crowded as the unassigned intervals on each side of it.
 - `--min-examples` doesn't change the clusters. One with too few examples keeps its intervals, is
   shown as "rare" under its own heading, and has no chords for rehearsal.
 - `--max-spread` has to be at least 5. It's compared with the fitted curve's spread, which can differ

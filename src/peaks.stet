@@ -14,6 +14,9 @@ const valley_depth = 0.8
 // The curve is sampled this many cents apart, which is too close to step over any valley.
 const valley_step = 2.0
 
+// A peak's middle has to be this many times as crowded as the scatter on each side of it.
+const min_prominence = 2.0
+
 // An interval is an outlier if a peak's own intervals are that far out less often than this.
 const outlier_chance = 0.001
 
@@ -23,8 +26,45 @@ pub fn label(sizes: [Millicents], max_spread: F64) -> List<Size?> {
   claim result.size == sizes.size
 
   histogram = Histogram.of(sizes)
-  labels = label_points(selection.best_mixture(histogram), max_spread, histogram.cents)
+  fitted = selection.best_mixture(histogram)
+  labels = without_edges(histogram, label_points(fitted, max_spread, histogram.cents))
   sizes.map(size => labels[histogram.bin_of(size) else panic("every size has a bin")])
+}
+
+// Scatter that ends abruptly is fitted by a wide bell, with a narrow one to fill out its edge. That
+// looks like a peak in the fit, but the intervals are no more crowded there than just beside it.
+// `labels` has one for each bin.
+fn without_edges(histogram: Histogram, take labels: List<Size?>) -> List<Size?> {
+  // An edge's intervals become scatter, which can show that its neighbor is an edge too.
+  loop {
+    numbers = Set.of(labels.filter_map(it => it)).keys()
+    edge = numbers.first_where(number => not stands_out(histogram, labels, number)) else break
+    labels = labels.map(it => if it == edge { none } else { it })
+  }
+
+  labels
+}
+
+fn stands_out(histogram: Histogram, labels: [Size?], number: Size) -> Bool {
+  cents = histogram.cents
+  counts = histogram.counts
+  own = List.filled_by(labels.size, bin => bin).filter(bin => labels[bin] == number)
+  total = own.sum(bin => counts[bin])
+  center = own.sum(bin => counts[bin] * cents[bin]) / total
+  variance = own.sum(bin => counts[bin] * (cents[bin] - center).powi(2)) / total
+  spread = max(variance.sqrt(), mixture.min_spread)
+
+  // Each of these is a number of intervals per spread. Other peaks' intervals aren't scatter.
+  var middle = 0.0, below = 0.0, above = 0.0
+  for bin, count in counts {
+    if labels[bin] is some(other) and other != number { continue }
+    distance = (cents[bin] - center) / spread
+    if distance.abs() <= 1.5 { middle += count / 3.0 }
+    if -8.0 <= distance < -2.0 { below += count / 6.0 }
+    if 2.0 < distance <= 8.0 { above += count / 6.0 }
+  }
+
+  middle >= min_prominence * max(below, above)
 }
 
 // Its tallest bell comes first.

@@ -68,3 +68,25 @@ test "aimless singing has no peak near unison, where its gaps are commonest" {
 test "aimless singing has no peaks" {
   expect peaks_among(synthetic.sizes(each(0..3), [source(500.0, 150.0, 300)])) == 0
 }
+
+// Intervals from anywhere between 200 and 700 cents.
+fn plateau_of(seed: Int, count: Size) -> List<Int> {
+  synthetic.sizes(seed, [], strays: count).map(size => 200_000 + size * 5 / 12)
+}
+
+test "aimless singing within a narrow range has no peaks at its edges" {
+  expect peaks_among(plateau_of(each(0..4), 1000)) == 0
+}
+
+test "a real peak is kept at the edge of scatter, on its slope, or beside it" {
+  seed = each(0..2)
+  expect peaks_among(plateau_of(seed, 300) + synthetic.sizes(seed, [source(702.0, 10.0, 100)])) == 1
+
+  scatter = each(source(500.0, 100.0, 300), source(400.0, 65.0, 900))
+  expect peaks_among(synthetic.sizes(seed, [scatter, source(702.0, 12.0, 80)])) == 1
+}
+
+test "a small peak is kept beside a large one" {
+  sizes = synthetic.sizes(each(0..3), [source(386.0, 10.0, 1000), source(440.0, 10.0, 60)])
+  expect peaks_among(sizes) == 2
+}
