@@ -41,12 +41,12 @@ cents, so the piano's thirds are 300 and 400, and habit 2 is midway between them
 
     CHORDS FOR REHEARSAL (bass, middle and top, in hertz)
              chord                         voices        cents  as sung               without drift
-    habit 1  examples/song.csv:81 (2:05)   middle-top    205.8  160.11 212.98 239.87  164.61 218.97 246.61
+    habit 1  examples/song.csv:81 (2:05)   middle-top    205.8  160.11 212.98 239.87  164.99 219.47 247.18
 
     SHARED DRIFT (cents from the opening pitch; minus is flat)
-    examples/song.csv: -74 by line 114. Known in 15 of 15 passages.
+    examples/song.csv: -73 by line 114. Known in 15 of 15 passages.
       from line  2  10   26   34   50   58   74   82   98  114
-      drift      0  -9  -15  -15  -27  -33  -48  -48  -65  -74
+      drift      0  -9  -15  -21  -35  -37  -52  -47  -67  -73
 
 Under each pair of voices are its own average, and how often it sang the interval. The report also
 lists any clusters with too few examples, and every unassigned interval.
@@ -61,7 +61,25 @@ A file of 300,000 chords takes a few seconds.
   explains it better than any peak does, or if it's further out than 999 in 1,000 of a peak's own.
 - **Drift** is found by sliding each passage of about eight chords until it matches the notes that
   each voice sang before. The middle one of the three voices' shifts is the shared drift. It can
-  follow up to 50 cents from one passage to the next, so put a change of key in a new file.
+  follow up to 50 cents from one passage to the next. After a larger jump, or while the melody is on
+  new notes, the drift is unknown until the choir comes back to notes that it knows.
+
+## Where it can be wrong
+**Put a change of key in a new file.** A jump that lands within about 70 cents of another note of
+the scale can be taken for a move to that note. The drift is then off by that step, with no warning.
+In a scale of semitones, any jump past 50 cents is like that. Hundreds of loosely sung chords after
+a jump can also be matched wrongly. The habits aren't affected by either.
+
+Drift is measured from about eight opening chords, so their errors carry through the song. A passage
+can be off by about twice as much as a typical note is.
+
+**Aimless singing can show a habit by luck,** most of all in a short recording with a narrow range.
+These are the shares of made-up aimless duets that showed one, with the default options:
+
+| Intervals from anywhere in | 30 chords | 100 chords | 400 chords |
+|-|-|-|-|
+| the octave | 1% | under 1% | not measured |
+| 200 to 700 cents | 16% | 19% | 4% |
 
 Each row counts as fresh evidence, so don't give it every frame of a held chord. Measurements in
 steps much coarser than 10 cents can show up as clusters of their own.
@@ -74,9 +92,33 @@ These are proved, for any run that finishes, starting from the pitches that were
 - Moving all of a chord's pitches by the same amount leaves its intervals as they were.
 - A habit's examples are one to three of its own intervals, each from a different chord.
 
-These are only tested, mostly on made-up singing whose true tuning is known, and not on real
-recordings: reading the files, turning hertz into pitches, how many clusters there are and which
-interval goes in which, the spreads, the drift, marking a habit as not stable, and printing the
-report and the list. test/known_tuning.py checks the printed figures against Python's arithmetic.
+These are proved of what's printed:
+- It's the report or the list, and is worked out with the director's own `--min-examples`.
+- The list has one row for each usable interval, with its own size and cluster, and no other rows.
+- The report has a row for each habit, each rare cluster and each unassigned interval. A cluster's
+  row has its average and its number of chords, under the same name as in the list.
+- No row in either calls a cluster with too few examples a habit.
+- Each chord that's chosen for rehearsal is from the recordings, and has its habit's interval.
+
+Those proofs stop where the cells are handed to Stet's libraries, which write the decimals, line up
+the columns and quote the CSV. The report's summary, its rehearsal rows' text, and the other cells,
+such as files, lines and voices, are only tested.
+
+These are proved of reading:
+- A number is read as it was written, and only a zero is taken for silence.
+- Each row that was read becomes one chord, with the same frequencies.
+- If a frequency or a file is refused, nothing is reported.
+
+Splitting a file into rows and cells, decimal commas, the other marks of silence, and turning hertz
+into pitches are only tested.
+
+The statistics are only tested, on made-up singing whose true tuning is known, and not on real
+recordings. That's how many clusters there are and which interval goes in which, the spreads, the
+drift, and marking a habit as not stable.
+- src/main.tests and test/known_tuning.py read the printed report and list back, and check them
+  against each other and against plain arithmetic.
+- src/drift.tests tries slides and jumps, an uneven scale, duets, solos, and notes off by 20 cents.
+- src/trend.tests counts false marks of "not stable" in 40,000 recordings of each of six kinds.
+- test/false_alarms.py counts the built program's false marks and false habits.
 
 The C code runs in a sandbox. That it gives one answer for each number is checked on every call.
