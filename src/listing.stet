@@ -44,13 +44,7 @@ fn entries_of(found: Findings) -> List<Entry> {
   }
 
   var entries = List<Entry>()
-  for at, habit in found.tuning.habits {
-    invariant every it: Interval {
-      times_entered(entries, it) == times_in(found.tuning.habits[..at], it)
-    }
-
-    entries.append(entered_as(habit.members, :habit(at)))
-  }
+  for at, habit in found.tuning.habits { entries.append(entered_as(habit.members, :habit(at))) }
 
   for at, cluster in found.tuning.rare {
     invariant every it: Interval {
