@@ -2,7 +2,6 @@
 //
 // No scale is assumed. A singer comes back to the same few notes, so each passage is slid up and
 // down until it best matches what that voice sang before. Pitches here are in whole cents.
-import arrays
 import ./libm { Libm }
 import ./pitch { in_cents }
 import ./recording { Chord, Voice }
@@ -142,8 +141,13 @@ type Notes = [Int?; 3]
 fn leveled(chords: [Chord], slope: F64) -> List<Notes> {
   middle = F64(chords.size - 1) / 2.0
   List.filled_by(chords.size, at => {
-    moved = slope * (F64(at) - middle)
-    arrays.map(chords[at].notes, note => note.map(it => whole_cents(in_cents(it.pitch) - moved)))
+    var notes: Notes = [none, none, none]
+    for voice in Voice.all {
+      note = chords[at].note(voice) else continue
+      notes[Int(voice)] = whole_cents(in_cents(note.pitch) - slope * (F64(at) - middle))
+    }
+
+    notes
   })
 }
 
