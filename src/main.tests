@@ -169,6 +169,17 @@ test "an interval that changes during the performance is marked as not stable" w
   })
 }
 
+test "a middle voice that slides between two steady ones makes its thirds not stable"
+    with scenarios {
+  rows = synthetic.bent(synthetic.song(1, 160, 1200.0 / 7.0, error: 5.0), (position, voice) => {
+    if voice == 1 { 30.0 * (position - 0.5) } else { 0.0 }
+  })
+
+  with_files([("song", synthetic.as_table(rows))], () => {
+    expect run_command("song").stdout.contains("Habit 1 isn't stable")
+  })
+}
+
 test "a recording with no usable interval has an empty report" with scenarios {
   with_files([("song", "bass,middle,top\n{each("", "110,,\n")}")], () => {
     result = run_command("song")
