@@ -31,6 +31,26 @@ test "two pairs of voices that differ, one early and one late, aren't a trend" {
   expect change_in(intervals.find_all(recordings), recordings) is none
 }
 
+// How far a voice slides in each of the recordings that share a habit.
+const slides: List<List<F64>> = [[40.0], [-40.0, -40.0], [40.0, -40.0], [0.0, 0.0, -40.0, 0.0, 0.0]]
+
+test "a slide is found in any voice, whatever the other voices and recordings do" {
+  slider = each(0..3)
+  totals = each(slides)
+  seed = each(0..3)
+  recordings = List.filled_by(totals.size, at => {
+    rows = synthetic.song(10 * seed + at, 100, 1200.0 / 7.0, error: 5.0)
+    bent = synthetic.bent(rows, (position, voice) => {
+      if voice == slider { totals[at] * position } else { 0.0 }
+    })
+
+    Recording.parse("song", synthetic.as_table(bent))
+  })
+
+  thirds = intervals.find_all(recordings).filter(it => it.pair != :bass_top)
+  expect change_in(thirds, recordings) is not none
+}
+
 // Ways of singing a third that never really changes.
 table Steady    | recordings: Size | chords: Size {
   fewest        | 1                | 14
