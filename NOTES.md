@@ -42,7 +42,8 @@
   a little from the printed spread of the cluster's own intervals.
 - A habit is marked as not stable if it widens or narrows by at least 10 cents during performances,
   with under one chance in 1,000 of that being luck. That takes at least 14 chords. The chance is
-  for each habit, and supposes that one chord's error doesn't carry over to the next.
+  for each habit, and supposes that one chord's error doesn't carry over to the next. A change
+  in just one pair of voices, or one recording, counts too, and the report names the largest.
 - Drift is in whole cents, from the average pitch of the opening passage, and a chord has its
   passage's drift. The opening is the first passage in which two voices have three notes each.
 - Drift is unknown before the opening, and where fewer than two voices come back to notes that they

@@ -164,8 +164,10 @@ test "an interval that changes during the performance is marked as not stable" w
   sagging =
     synthetic.bent(rows, (position, voice) => if voice == 2 { -16.0 * position } else { 0.0 })
   with_files([("song", synthetic.as_table(sagging))], () => {
-    expect section(run_command("song").stdout, "TUNING HABITS").lines()[4..]
-      == ["Habit 2 isn't stable: it narrows by about 16 cents as a performance goes on."]
+    expect section(run_command("song").stdout, "TUNING HABITS").lines()[4..] == [
+      "Habit 1 isn't stable: middle-top in song narrows by about 16 cents as a performance goes on.",
+      "Habit 2 isn't stable: it narrows by about 16 cents as a performance goes on.",
+    ]
   })
 }
 
@@ -177,6 +179,20 @@ test "a middle voice that slides between two steady ones makes its thirds not st
 
   with_files([("song", synthetic.as_table(rows))], () => {
     expect run_command("song").stdout.contains("Habit 1 isn't stable")
+  })
+}
+
+test "a change in only part of a habit is reported with its voices and its recording"
+    with scenarios {
+  rows = synthetic.song(1, 100, 1200.0 / 7.0, error: 0.0)
+  sagging =
+    synthetic.bent(rows, (position, voice) => if voice == 2 { -16.0 * position } else { 0.0 })
+  steady = synthetic.as_table(rows)
+  tired = synthetic.as_table(sagging)
+  with_files([("steady", steady), ("tired", tired)], () => {
+    ending = "in tired narrows by about 16 cents as a performance goes on."
+    expect section(run_command("steady tired").stdout, "TUNING HABITS").lines()[4..].join("\n")
+      == "Habit 1 isn't stable: middle-top {ending}\nHabit 2 isn't stable: bass-top {ending}"
   })
 }
 

@@ -75,12 +75,19 @@ fn unstable_habits_text(found: Findings) -> Text {
   var text = ""
   for at, habit in found.tuning.habits {
     change = trend.change_in(habit.members, found.recordings) else continue
-    verb = if change > 0.0 { "widens" } else { "narrows" }
-    text.add("Habit {at + 1} isn't stable: it {verb} by about {change.abs().to_fixed(0)} cents ")
-    text.add("as a performance goes on.\n")
+    verb = if change.cents > 0.0 { "widens" } else { "narrows" }
+    subject = part_text(change.within, found.recordings)
+    text.add("Habit {at + 1} isn't stable: {subject} {verb} ")
+    text.add("by about {change.cents.abs().to_fixed(0)} cents as a performance goes on.\n")
   }
 
   text
+}
+
+fn part_text(within: trend.Part, recordings: [Recording]) -> Text {
+  pair = within.pair else return "it"
+  at = within.recording else return pair.title
+  "{pair.title} in {printf.replace_control_chars(recordings[at].name)}"
 }
 
 fn examples_section(found: Findings) -> Text {

@@ -5,9 +5,10 @@ import ./libm { Libm }
 import ./pitch
 import ./recording { Recording }
 
-// A trend is reported if it's this unlikely to be chance, and large enough to hear. The director is
-// promised under one in 1,000. This is half of that, since the chance is only an estimate.
-const max_chance = 0.0005
+// A trend is reported if it's unlikely to be chance, and large enough to hear. The director is
+// promised under one in 1,000. These add up to less than that, since a chance is only an estimate.
+const max_chance_for_whole = 0.0005
+const max_chance_for_parts = 0.0002
 const min_change_cents = 10.0
 
 // Fewer degrees of freedom say too little about how loosely the interval is sung.
@@ -16,8 +17,44 @@ const min_freedom = 12
 // `time` is the fraction of its performance that had gone by.
 type Point { place: Place, time: F64, cents: F64 }
 
-// How many cents these intervals widen by over the time that they're heard, or none if steady.
-pub fn change_in(members: [Interval], recordings: [Recording]) -> F64? {
+// Some of a habit's intervals. None stands for every pair of voices, or every recording.
+pub data Part { pair: Pair? = none, recording: Size? = none }
+
+// `cents` is how much the part widens by over the time that it's heard.
+pub data Change { within: Part, cents: F64 }
+
+// The change in these intervals as a whole, or else the largest in any part, or none if steady.
+pub fn change_in(members: [Interval], recordings: [Recording]) -> Change? {
+  if widening_of(members, recordings, max_chance_for_whole) is some(cents) {
+    return Change { within: Part {}, cents }
+  }
+
+  // Parts can hide each other, as when the middle voice rises and one third gains what the other
+  // loses. They share one chance, so that many parts raise no more false alarms than a few.
+  parts = parts_of(members)
+  changes = parts.filter_map((within, sung) => {
+    cents = try widening_of(sung, recordings, max_chance_for_parts / F64(parts.size))
+    Change { within, cents }
+  })
+
+  changes.max_by(change => change.cents.abs())
+}
+
+// What each pair of voices sang in each recording, and in all of them if there are several.
+fn parts_of(members: [Interval]) -> Map<Part, List<Interval>> {
+  has_several = members.any(member => member.place.recording != members[0].place.recording)
+  var parts = Map<Part, List<Interval>>()
+  for member in members {
+    pair = member.pair
+    parts.get_or_insert(Part { pair, recording: member.place.recording }, []).push(member)
+    if has_several { parts.get_or_insert(Part { pair }, []).push(member) }
+  }
+
+  parts
+}
+
+// How many cents these intervals widen by together, or none if that's small or could be chance.
+fn widening_of(members: [Interval], recordings: [Recording], max_chance: F64) -> F64? {
   // Each pair of voices in each recording is compared only with itself, so that singers who merely
   // differ don't look like a trend.
   var series = Map<(Size, Pair), List<Point>>()

@@ -6,7 +6,7 @@ fn change_with(seed: Int, chords: Size, error: F64, bend: fn(F64) -> F64) -> F64
   rows = synthetic.song(seed, chords, 1200.0 / 7.0, error)
   bent = synthetic.bent(rows, (position, voice) => if voice == 2 { bend(position) } else { 0.0 })
   recordings = [Recording.parse("song", synthetic.as_table(bent))]
-  change_in(intervals.find_all(recordings).filter(it => it.pair == :bass_top), recordings)
+  change_in(intervals.find_all(recordings).filter(it => it.pair == :bass_top), recordings)?.cents
 }
 
 test "a steady interval has no trend, however loosely it's sung" {
@@ -59,6 +59,7 @@ table Steady    | recordings: Size | chords: Size {
   doubled       | 1                | 16
   loose_opening | 1                | 24
   fragments     | 8                | 3
+  many_parts    | 2                | 16
 }
 
 fn Steady.draw(self, edit rng: Rng) -> List<Interval> {
@@ -72,6 +73,12 @@ fn Steady.draw(self, edit rng: Rng) -> List<Interval> {
 
       // The top is in unison with the middle, so the chord has the same error twice.
       if self == :doubled { members.push(Interval { place, pair: :bass_top, size }) }
+
+      // The middle voice's error widens one third, and narrows the other.
+      if self == :many_parts {
+        upper = synthetic.millicents(700.0 + 8.0 * rng.normal()) - size
+        members.push(Interval { place, pair: :middle_top, size: upper })
+      }
     }
   }
 
