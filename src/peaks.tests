@@ -78,6 +78,10 @@ test "aimless singing within a narrow range has no peaks at its edges" {
   expect peaks_among(plateau_of(each(0..4), 1000)) == 0
 }
 
+test "one octave error doesn't give aimless singing a peak" {
+  expect peaks_among(synthetic.sizes(each(0..30), [], strays: 100) + [2_400_000]) == 0
+}
+
 test "a real peak is kept at the edge of scatter, on its slope, or beside it" {
   seed = each(0..2)
   expect peaks_among(plateau_of(seed, 300) + synthetic.sizes(seed, [source(702.0, 10.0, 100)])) == 1
