@@ -82,6 +82,21 @@ test "one octave error doesn't give aimless singing a peak" {
   expect peaks_among(synthetic.sizes(each(0..30), [], strays: 100) + [2_400_000]) == 0
 }
 
+test "a few wild measurements neither add a peak nor hide one" {
+  fifths = each(0, 40)
+  (count, octaves) = each((1, 7), (4, 2), (12, 1))
+  for seed in 0..20 {
+    sung = synthetic.sizes(seed, [source(702.0, 10.0, fifths)], strays: 200)
+    wild = synthetic.sizes(100 + seed, [], strays: count).map(size => size + octaves * 1_200_000)
+    expect peaks_among(sung + wild) == if fifths > 0 { 1 } else { 0 }
+  }
+}
+
+test "a small peak is kept far above all the other intervals" {
+  sources = [source(702.0, 10.0, 200), source(each(1550.0, 2400.0), 10.0, 10)]
+  expect peaks_among(synthetic.sizes(each(0..4), sources, strays: 20)) == 2
+}
+
 test "a real peak is kept at the edge of scatter, on its slope, or beside it" {
   seed = each(0..2)
   expect peaks_among(plateau_of(seed, 300) + synthetic.sizes(seed, [source(702.0, 10.0, 100)])) == 1
