@@ -26,6 +26,17 @@ pub fn Histogram.bin_of(self, size: Millicents) -> Size? {
   @bins_by_cent.get(pitch.nearest_cent(size))
 }
 
+// The size that this share of the intervals are at or below, or none if there are no intervals.
+pub fn Histogram.quantile(self, share: F64) -> F64? {
+  var so_far = 0.0
+  for bin, count in @counts {
+    so_far += count
+    if so_far >= share * @total { return @cents[bin] }
+  }
+
+  none
+}
+
 // Returns the first bin that's within `reach` cents of `center`, and the one after the last.
 pub fn Histogram.bins_near(self, center: F64, reach: F64) -> (Size, Size) {
   (

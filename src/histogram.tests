@@ -15,3 +15,9 @@ test "every interval is counted, in a bin that's within a cent of it" (sizes: Li
     expect (histogram.cents[bin] - F64(size) / 1000.0).abs() < 1.0
   }
 }
+
+test "a quantile counts intervals, and not bins" {
+  histogram = Histogram.of([700_000, 200_000, 200_000, 200_000])
+  expect histogram.quantile(0.75) == 200.0 and histogram.quantile(0.8) == 700.0
+  expect Histogram.of([]).quantile(0.5) is none
+}

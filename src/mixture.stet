@@ -19,12 +19,17 @@ const min_count = 2.0
 
 const octave = 1200.0
 
+// The background's range is judged from this share of the intervals, leaving out the widest. If one
+// octave error could stretch it, it would be so thin that ordinary scatter looked crowded.
+const trusted_share = 0.9
+
 // A normal curve. `share` is the fraction of all intervals that it accounts for. A gap has no sign,
 // so the part of the curve that's below unison is folded back above it. Otherwise, scattered
 // singing would seem to end in a cliff at unison, and that would be taken for a cluster.
 pub data Bell { center: F64, spread: F64, share: F64 }
 
 // The background has the share that the bells leave, spread evenly from unison up to `range`.
+// The few intervals beyond that are weighed against the same density.
 pub data Mixture { bells: List<Bell>, range: F64 }
 
 // `bits` is minus the log2 of the likelihood of the intervals, so a better fit has fewer.
@@ -52,7 +57,9 @@ pub fn Bell.chances_above(self, points: [F64]) -> List<F64> {
 }
 
 pub fn Mixture.background_only(histogram: Histogram) -> Mixture {
-  Mixture { bells: [], range: max(octave, histogram.cents.last() else octave) }
+  widest = histogram.cents.last() else 0.0
+  widest_trusted = histogram.quantile(trusted_share) else 0.0
+  Mixture { bells: [], range: max(octave, min(widest, widest_trusted / trusted_share)) }
 }
 
 pub fn Mixture.background_density(self) -> F64 { (1.0 - @bells.sum(bell => bell.share)) / @range }
