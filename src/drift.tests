@@ -167,6 +167,26 @@ test "aimless singing has no drift to measure" {
   expect passages_of(rows)[1..].all(passage => passage.drift is none)
 }
 
+fn aimless_song(seed: Int, chords: Size, range: F64) -> List<List<F64>> {
+  var rng = random.new(seed)
+  List.filled_by(chords, _ => List.filled_by(3, _ => range * rng.float()))
+}
+
+// The report gives a drift if it's known for any passage but the opening.
+fn has_drift(rows: [List<F64>]) -> Bool {
+  passages_of(rows).count(passage => passage.drift is not none) >= 2
+}
+
+test "a short aimless song has no drift either" {
+  expect not has_drift(aimless_song(each(0..4), 40, range: 700.0))
+}
+
+test "a long closing solo doesn't erase the choir's drift" {
+  rows = "200,245,300\n".repeat(8) + "196.564,240.791,294.846\n".repeat(8) + ",240,\n".repeat(24)
+  passages = track(Recording.parse("song", "bass,middle,top\n{rows}").chords)
+  expect passages.map(passage => passage.drift) == [0, -30, none, none, none]
+}
+
 test "passages cover every chord once, in order" {
   size = each(0..50)
   var covered = 0
