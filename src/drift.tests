@@ -187,6 +187,39 @@ test "a long closing solo doesn't erase the choir's drift" {
   expect passages.map(passage => passage.drift) == [0, -30, none, none, none]
 }
 
+test "aimless singing of any length or range is given a drift at most once in 20 songs" {
+  chords = each(16, 24, 40, 80)
+  range = each(400.0, 700.0, 1200.0)
+  songs = List.filled_by(100, seed => aimless_song(seed, chords, range))
+  expect songs.count(song => has_drift(song)) <= 5
+}
+
+test "a short song's drift is still found at least nine times in ten" {
+  chords = each(24, 40)
+  error = each(8.0, 15.0)
+  songs = List.filled_by(100, seed => {
+    synthetic.bent(synthetic.varied_song(seed, chords, error), (position, _) => -40.0 * position)
+  })
+
+  expect songs.count(song => has_drift(song)) >= 90
+}
+
+test "a slide is followed between solos or silences, however long they are" {
+  soloist = each(0, 1, 2, -1)
+  verse = each(32, 64, 160)
+  var rows = synthetic.bent(
+    synthetic.varied_song(each(0..3), 480, error: 8.0),
+    (position, _) => -60.0 * position,
+  )
+  for at in 0..rows.size {
+    for voice in 0..3 {
+      if at % verse >= 24 and voice != soloist { rows[at][voice] = synthetic.silence }
+    }
+  }
+
+  expect has_drift(rows) and are_close(passages_of(rows), 16.0, position => -60.0 * position)
+}
+
 test "passages cover every chord once, in order" {
   size = each(0..50)
   var covered = 0
