@@ -48,7 +48,8 @@
   passage's drift. The opening is the first passage in which two voices have three notes each.
 - Drift is unknown before the opening, and where fewer than two voices come back to notes that they
   sang while it was known. So after a jump that it can't follow, it's unknown until the choir comes
-  back. It's unknown throughout if it's known for under a third of the later passages.
+  back. It's unknown throughout unless a third of the later passages match far better than chance.
+  Solos and silences don't count toward that either way.
 - A habit has up to three example chords. Those within one spread of its size come first, then whole
   chords in which every interval is a habit, and then the closest.
 - Control characters in a label or a file's name are replaced, and `--list` marks any cell that a

@@ -73,6 +73,10 @@ a jump can also be matched wrongly. The habits aren't affected by either.
 Drift is measured from about eight opening chords, so their errors carry through the song. A passage
 can be off by about twice as much as a typical note is.
 
+Loose singing is hard to tell from aimless singing, so its drift is often unknown. With notes off by
+25 cents, that's a third of trios of 24 to 40 chords, over half of such duets, and nearly all songs
+in semitones. Voices that wander within 150 cents are given a drift about one time in four.
+
 **Aimless singing can show a habit by luck,** most of all in a short recording with a narrow range.
 These are the shares of made-up aimless duets that showed one, with the default options:
 

@@ -21,9 +21,17 @@ const note_reach = 45
 const min_returns = 3
 const min_familiarity = 0.135
 
+// A match is clear if the notes are this many times as likely as notes from anywhere nearby, which
+// is within about half a step of a scale. Samples 10 cents apart can't step over a note's bell.
+const clear_odds = 100.0
+const nearby_cents: List<Int> = List.filled_by(17, at => 10 * at - 80)
+
+// How well a passage matches what came before. It takes two voices to try.
+type Match = untried | doubtful | clear
+
 // The chords from `start` up to `end`. `drift` is from the opening passage, and is negative if the
 // choir is flat. It's none if too few notes came back to tell.
-pub data Passage { start: Size, end: Size, drift: Int? }
+pub type Passage { pub start: Size, pub end: Size, pub drift: Int?, matched: Match = :untried }
 
 // Divides a performance into passages, and returns them in order.
 pub fn track(chords: [Chord]) -> List<Passage> {
@@ -35,12 +43,12 @@ pub fn track(chords: [Chord]) -> List<Passage> {
   without_chance_matches(follow(chords, slopes_of(rough), :second))
 }
 
-// Even aimless singing matches itself now and then. So if under a third of the passages after the
-// opening have a drift, none is believed.
+// Even aimless singing matches itself roughly, and now and then clearly. So unless a third of the
+// passages that were tried match clearly, none is believed.
 fn without_chance_matches(take passages: List<Passage>) -> List<Passage> {
   opening = passages.find_where(passage => passage.drift is not none) else return passages
-  later = passages[opening + 1..]
-  if 3 * later.count(passage => passage.drift is not none) < later.size {
+  tried = passages.count(passage => passage.matched != :untried)
+  if 3 * passages.count(passage => passage.matched == :clear) < tried {
     for edit passage in passages[opening + 1..] { passage.drift = none }
   }
 
@@ -70,9 +78,16 @@ fn follow(chords: [Chord], slopes: [F64], look: Look) -> List<Passage> {
     votes = List.filled_by(parts.size, voice => memories[voice].best_shift(parts[voice], latest))
 
     // A solo can't be the opening, since it takes two voices to match one.
-    is_opening = not has_opened and parts.count(notes => notes.size >= min_returns) >= 2
+    has_two_voices = parts.count(notes => notes.size >= min_returns) >= 2
+    is_opening = has_two_voices and not has_opened
     drift = if is_opening { some(0) } else { shared_drift(votes, latest) }
-    passages.push(Passage { start, end, drift })
+    matched: Match = if has_two_voices and has_opened {
+      match_at(drift, parts, memories)
+    } else {
+      :untried
+    }
+
+    passages.push(Passage { start, end, drift, matched })
     has_opened = has_opened or is_opening
     if not has_opened { continue }
 
@@ -85,6 +100,16 @@ fn follow(chords: [Chord], slopes: [F64], look: Look) -> List<Passage> {
   }
 
   passages
+}
+
+fn match_at(drift: Int?, parts: [List<Int>], memories: [Memory]) -> Match {
+  shift = drift else return :doubtful
+  var odds = 1.0
+  for voice, notes in parts {
+    for note in notes { odds *= memories[voice].odds_of(note - shift) }
+  }
+
+  if odds >= clear_odds { :clear } else { :doubtful }
 }
 
 // The chords that a passage's drift is known to hold for: those from the first to the last in which
@@ -178,6 +203,12 @@ fn Memory.add(edit self, note: Int, bell: [F64]) {
 fn Memory.familiarity(self, note: Int) -> F64 { @heights.get(note) else 0.0 }
 
 fn Memory.knows(self, note: Int) -> Bool { @familiarity(note) >= min_familiarity }
+
+// How many times as familiar a note is as the pitches around it. It's 1 where nothing is known.
+fn Memory.odds_of(self, note: Int) -> F64 {
+  around = nearby_cents.sum(cents => @familiarity(note + cents)) / F64(nearby_cents.size)
+  (min_familiarity + @familiarity(note)) / (min_familiarity + around)
+}
 
 // How well a shift explains these notes as known ones. It's a product, since in a sum the voice's
 // favorite note would drown out the rest. The floor keeps one new note from ruling a shift out.

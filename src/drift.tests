@@ -187,7 +187,7 @@ test "a long closing solo doesn't erase the choir's drift" {
   expect passages.map(passage => passage.drift) == [0, -30, none, none, none]
 }
 
-test "aimless singing of any length or range is given a drift at most once in 20 songs" {
+test "short aimless singing, over a third or more, is given a drift at most once in 20 songs" {
   chords = each(16, 24, 40, 80)
   range = each(400.0, 700.0, 1200.0)
   songs = List.filled_by(100, seed => aimless_song(seed, chords, range))
