@@ -115,6 +115,20 @@ test "ditto marks can't hide a row, in any column" {
     == "line 3: a quote mark isn't closed until a later line, and hides the frequencies between"
 }
 
+test "other columns are ignored, even if they share a name or have commas in it" {
+  text = each(
+    "bass,confidence,middle,confidence,top,confidence\n200.5,1,250.5,1,300.5,1\n",
+    "bass;middle;top;place, year, singers, tape, side\n200,5;250,5;300,5;x\n",
+  )
+  expect frequencies_in(text) == [[200.5, 250.5, 300.5]]
+}
+
+test "stray quotes can't hide a row in the heading, or a row that can't be read" {
+  expect refusal_of("bass,middle,top,\"words\n100,200,300,la\"\n").starts_with("line 1: a quote")
+  expect refusal_of("label,bass,middle,top\n\",A2,C3,E3\n\",100,200,300\n")
+    .starts_with("line 2: a quote")
+}
+
 test "a label may run over several lines" {
   label = each("o, de, la,\nde, lo", "verse\n2")
   expect frequencies_in("label,bass,middle,top\n\"{label}\",200,250,300\n")
