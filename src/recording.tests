@@ -129,6 +129,42 @@ test "stray quotes can't hide a row in the heading, or a row that can't be read"
     .starts_with("line 2: a quote")
 }
 
+const other_names = ["", "time", "Time", "a, b, c, d, e, f", "a;b;c;d;e;f", "a|b|c|d|e|f"]
+
+test "no other columns, wherever they are, change the frequencies that are read" {
+  separator = each(",", ";", "\t", "|")
+  mark = if separator == ";" { "," } else { "." }
+  var names: List<Text> = ["bass", "middle", "top"]
+  var cells: List<Text> = ["200{mark}5", "250{mark}5", "300{mark}5"]
+  for name in [each(other_names), each(other_names)] {
+    at = each(0, 2, 3)
+    names.insert(at, if name.contains(separator) { "\"{name}\"" } else { "{name}" })
+    cells.insert(at, "1")
+  }
+
+  expect frequencies_in("{names.join(separator)}\n{cells.join(separator)}\n")
+    == [[200.5, 250.5, 300.5]]
+}
+
+test "with ditto marks on any lines, a table is refused or has a chord for each line" {
+  column = each(0..4)
+  frequency: Text = each("200", "A3", "")
+  var text = ""
+  for line in 1..=4 {
+    var cells: List<Text> = if line == 1 { ["bass", "middle", "top"] } else { ["", "", ""] }
+    if line == 2 { cells[1] = frequency }
+    cells.insert(column, each("words", "\""))
+    text.add("{cells.join(",")}\n")
+  }
+
+  song = Recording.parse("song", text) catch _ {
+    expect text.has('"') or frequency == "A3"
+    return
+  }
+
+  expect song.chords.map(chord => Int(chord.line)) == [2, 3, 4]
+}
+
 test "a label may run over several lines" {
   label = each("o, de, la,\nde, lo", "verse\n2")
   expect frequencies_in("label,bass,middle,top\n\"{label}\",200,250,300\n")
