@@ -22,8 +22,9 @@
 7. A measurement that can't be read is pointed out to me, and never guessed at or skipped.
 
 ## Other rules that a user would notice
-- Columns are found by name in any case, and others are ignored. Commas, tabs, semicolons or bars
-  separate cells. With semicolons, a frequency may have a decimal comma. Files are UTF-8.
+- Columns are found by name in any case, and others are ignored, even if they share a name. Commas,
+  tabs, semicolons or bars separate cells, as they do the voices' names. With semicolons, a frequency
+  may have a decimal comma. Files are UTF-8.
 - A voice is silent if its cell is empty, or has `0`, `-`, `NA`, `NaN` or `--undefined--`. Any other
   cell has to be a positive number, or the run is refused with its line, and nothing is reported.
   A number that's too small or too large to read, such as `1e-400` or `1e999`, is refused too.

@@ -39,22 +39,22 @@ pub fn Recording.parse(name: Str, text: Str) -> Recording {
 type Row { line: Size, label: Text, frequencies: [Hertz?; 3] }
 
 fn read_rows(text: Str) -> List<Row> {
-  separator = csv.guess_separator(text)
-  var reader = csv.named_reader(text, separator)
-  reader.rename_columns(name => name.trim().lower_ascii())
-  for voice in Voice.all {
-    if not reader.names.has(voice.name) { fail ReadError.missing_column(voice) }
-  }
+  separator = separator_of(text)
+  var reader = csv.reader(text, separator)
+  _ = reader.next()  // An empty file leaves the row empty, and so has no columns.
+  refuse_hidden_rows(reader, separator)
+  columns = Columns.of(reader.row, reader.line)
 
   var rows = List<Row>()
   while reader.next() {
-    if reader.row.any(cell => hides_a_row(cell, separator, reader.names.size)) {
-      fail ReadError.quoted_measurements(reader.line)
+    if reader.row.size != columns.count {
+      fail csv.ParseError { line: reader.line, kind: :wrong_cell_count }
     }
 
+    refuse_hidden_rows(reader, separator)
     var frequencies: [Hertz?; 3] = [none, none, none]
     for voice in Voice.all {
-      cell = reader.get(voice.name) else panic("each voice has a column")
+      cell = reader.row[columns.voices[Int(voice)]]
       frequencies[Int(voice)] = parse_frequency(
         cell,
         has_decimal_commas: separator == ';',
@@ -63,19 +63,65 @@ fn read_rows(text: Str) -> List<Row> {
       }
     }
 
-    label = reader.get("label") else ""
-    rows.push(Row { line: reader.line, label: label.trim(), frequencies })
+    label: Str = if columns.label is some(at) { reader.row[at].trim() } else { "" }
+    rows.push(Row { line: reader.line, label, frequencies })
   }
 
   rows
 }
 
+const separators: List<csv.Separator> = [',', ';', '\t', '|']
+
+// The separator that parts the voices' names. If none does, a guess serves to say what's wrong.
+fn separator_of(text: Str) -> csv.Separator {
+  for separator in separators {
+    var reader = csv.reader(text, separator)
+    _ = reader.next() catch _ { continue }
+    names = reader.row.map(cell => column_name(cell))
+    if Voice.all.all(voice => names.has(voice.name)) { return separator }
+  }
+
+  csv.guess_separator(text)
+}
+
+fn column_name(cell: Str) -> Text { cell.trim().lower_ascii() }
+
+// The positions of the columns that are read. `voices` is in the order of Voice.
+type Columns { count: Size, voices: List<Size>, label: Size? }
+
+fn Columns.of(heading: [Text], line: Size) -> Columns {
+  voices = Voice.all.map(voice => {
+    find_column(heading, voice.name, line) else fail ReadError.missing_column(voice)
+  })
+
+  Columns { count: heading.size, voices, label: find_column(heading, "label", line) }
+}
+
+// Only a column that's read has to have a name of its own.
+fn find_column(heading: [Text], name: Str, line: Size) -> Size? {
+  if heading.count(cell => column_name(cell) == name) > 1 {
+    fail csv.ParseError { line, kind: :duplicate_column }
+  }
+
+  heading.find_where(cell => column_name(cell) == name)
+}
+
+fn refuse_hidden_rows(reader: csv.Reader, separator: csv.Separator) {
+  if reader.row.any(cell => hides_a_row(cell, separator, reader.row.size)) {
+    fail ReadError.quoted_measurements(reader.line)
+  }
+}
+
 // Two stray quotes in a column, such as ditto marks, make one cell of all that's between them.
-// Unlike words that run over several lines, that cell has a whole row's separators, and a number.
+// Unlike words that run over several lines, that cell has a whole row's separators, and either a
+// number or quotes that stood alone.
 fn hides_a_row(cell: Str, separator: csv.Separator, columns: Size) -> Bool {
-  cell.has('\n')
-    and cell.bytes.count(byte => byte == separator) >= columns - 1
-    and cell.lines().any(line => line.split(separator).any(is_number))
+  if not cell.has('\n') or cell.bytes.count(byte => byte == separator) < columns - 1 {
+    return false
+  }
+
+  pieces = cell.split('\n').list().flat_map(line => line.split(separator).list())
+  pieces.any(is_number) or (pieces[0].is_blank() and pieces[pieces.size - 1].is_blank())
 }
 
 fn is_number(text: Str) -> Bool { text.trim().replace(",", ".").to_float() is not none }
