@@ -41,16 +41,15 @@ fn read_recording(file: cli.File) -> Recording {
 
 // A file that was named twice would count each of its examples twice.
 fn refuse_repeats(files: [cli.File]) {
-  for at, file in files {
-    for earlier in files[..at] {
-      is_repeat = io.is_same_file(earlier.path(), file.path()) catch e {
-        fail Failure.bad_input(e.unquoted())
-      }
-
-      if is_repeat {
-        fail Failure.bad_input("{file.text()} is the same file as {earlier.text()}")
-      }
+  var names = Map<(Int, Int), Text>()
+  for file in files {
+    found = io.stat(file.path()) catch e { fail Failure.bad_input(e.unquoted()) }
+    stat = found else continue  // A missing file is refused when it's read.
+    if names.get((stat.device, stat.inode)) is some(earlier) {
+      fail Failure.bad_input("{file.text()} is the same file as {earlier}")
     }
+
+    names[(stat.device, stat.inode)] = file.text()
   }
 }
 
