@@ -69,6 +69,9 @@ fn run(options: Options) {
       })
   }
 
+  // No file is left out.
+  claim before Findings.of(given) { given.size == options.files.size }
+
   refuse_repeats(options.files)
   recordings = options.files.map(file => read_recording(file))
   found = Findings.of(recordings, options.min_examples, options.max_spread)

@@ -24,7 +24,12 @@ pub fn pitches_of(frequencies: [Hertz]) -> List<Pitch> {
   })
 }
 
-pub fn in_cents(distance: Millicents) -> F64 { F64(distance) / F64(cent) }
+pub fn in_cents(distance: Millicents) -> F64 {
+  // Every size that's printed comes through here, so this mustn't round it to any scale.
+  claim identical(result, F64(distance) / 1000.0)
+
+  F64(distance) / F64(cent)
+}
 
 pub fn nearest_cent(distance: Millicents) -> Int { (distance + cent / 2).floor_div(cent) }
 

@@ -11,7 +11,14 @@ pub data Chord { line: Size, label: Text, notes: [Note?; 3] }
 
 pub data Recording { name: Text, chords: List<Chord> }
 
-pub fn Chord.note(self, voice: Voice) -> Note? { @notes[Int(voice)] }
+pub fn Chord.note(self, voice: Voice) -> Note? {
+  // No voice is given another's note.
+  claim if voice == :bass { identical(result, @notes[0]) }
+  claim if voice == :middle { identical(result, @notes[1]) }
+  claim if voice == :top { identical(result, @notes[2]) }
+
+  @notes[Int(voice)]
+}
 
 pub type ReadError =
   | bad_table(csv.ParseError)

@@ -200,7 +200,14 @@ fn cluster_row(name: Assignment, cluster: Cluster) -> List<Text> {
   })
 }
 
+// Under its heading, a table has just these rows.
+spec fn has_rows(shown: [List<Text>], rows: [List<Text>]) -> Bool {
+  shown.size == 1 + rows.size and every at, row in rows { shown[1 + at] == row }
+}
+
 fn cluster_table(rows: [List<Text>]) -> Text {
+  claim any unicode.format_table(shown) returned text { result == text and has_rows(shown, rows) }
+
   var heading: List<Text> = ["", "cents", "spread", "chords"]
   for pair in Pair.all { heading.push(pair.title) }
   unicode.format_table([heading] + rows, [:left, :right, :right, :right, :left, :left, :left])
@@ -222,6 +229,8 @@ fn unassigned_rows(found: Findings) -> List<List<Text>> {
 }
 
 fn interval_table(rows: [List<Text>]) -> Text {
+  claim any unicode.format_table(shown) returned text { result == text and has_rows(shown, rows) }
+
   heading: List<Text> = ["chord", "voices", "cents"]
   unicode.format_table([heading] + rows, [:left, :left, :right])
 }
