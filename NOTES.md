@@ -10,6 +10,18 @@
 - **How much evidence "supports" a cluster?** Rule 5 can only hold most of the time. A short, aimless
   recording in a narrow range shows a habit up to one time in five (README.md has the rates). A
   stricter test would lose real habits in short recordings. Which would the director rather risk?
+- **Is a sudden change of pitch "drift"?** The spec says gradual, so only 50 cents in a passage is
+  followed. A drop of 120 cents in a scale of 171-cent steps is reported as a rise of about 50, with
+  no warning, since the notes fit both. Refusing moves past about 25 cents would make more of those
+  unknown, and lose fast slides. Or the director could mark each change of key. Which suits her?
+- **Is a habit "stable" if it's heard in only part of a performance?** Thirds of 320 cents in the
+  first half and 380 in the second are two habits, with no mark, since a song's sections may use
+  different chords. Should the report say where each habit is heard?
+- **Should an impossible frequency be refused?** Any positive number is read. So `1.046`, meant as
+  1,046 Hz, gives huge intervals, which are listed as unassigned unless they recur. A range such as
+  30 to 2,000 Hz would point it out.
+- **Is a copy of a file another performance?** Here it is, so its examples count again. Only the
+  same file under two names is refused. Should files with the same frequencies be refused too?
 
 ## Rules that must always hold
 1. Every usable interval is in exactly one cluster, or is listed as unassigned.

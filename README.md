@@ -68,7 +68,8 @@ A file of 300,000 chords takes a few seconds.
 **Put a change of key in a new file.** A jump that lands within about 70 cents of another note of
 the scale can be taken for a move to that note. The drift is then off by that step, with no warning.
 In a scale of semitones, any jump past 50 cents is like that. Hundreds of loosely sung chords after
-a jump can also be matched wrongly. The habits aren't affected by either.
+a jump can also be matched wrongly. So can a slide of more than about 6 cents a chord. The habits
+aren't affected by any of these.
 
 Drift is measured from about eight opening chords, so their errors carry through the song. A passage
 can be off by about twice as much as a typical note is.
@@ -84,6 +85,10 @@ These are the shares of made-up aimless duets that showed one, with the default 
 |-|-|-|-|
 | the octave | 1% | under 1% | not measured |
 | 200 to 700 cents | 16% | 19% | 4% |
+
+**A habit with no mark may still have changed.** Only a steady widening or narrowing is marked as not
+stable. An interval that changes at one stroke, or goes away and comes back, shows as two habits or
+one wide one, with no mark. A long slide can be cut into two or three habits.
 
 Each row counts as fresh evidence, so don't give it every frame of a held chord. Measurements in
 steps much coarser than 10 cents can show up as clusters of their own.
@@ -105,24 +110,26 @@ These are proved of what's printed:
 - Each chord that's chosen for rehearsal is from the recordings, and has its habit's interval.
 
 Those proofs stop where the cells are handed to Stet's libraries, which write the decimals, line up
-the columns and quote the CSV. The report's summary, its rehearsal rows' text, and the other cells,
-such as files, lines and voices, are only tested.
+the columns and quote the CSV. The report's summary, that its rehearsal rows are printed and what
+they say, and the other cells, such as files, lines and voices, are only tested.
 
 These are proved of reading:
 - A number is read as it was written, and only a zero is taken for silence.
 - Each row that was read becomes one chord, with the same frequencies.
+- There are as many recordings as files.
 - If a frequency or a file is refused, nothing is reported.
 
-Splitting a file into rows and cells, decimal commas, the other marks of silence, and turning hertz
-into pitches are only tested.
+Splitting a file into rows and cells, finding each voice's column, decimal commas, the other marks
+of silence, turning hertz into pitches, and which two voices make each pair are only tested.
 
 The statistics are only tested, on made-up singing whose true tuning is known, and not on real
 recordings. That's how many clusters there are and which interval goes in which, the spreads, the
 drift, and marking a habit as not stable.
 - src/main.tests and test/known_tuning.py read the printed report and list back, and check them
   against each other and against plain arithmetic.
-- src/drift.tests tries slides and jumps, an uneven scale, duets, solos, and notes off by 20 cents.
-- src/trend.tests counts false marks of "not stable" in 40,000 recordings of each of six kinds.
+- src/drift.tests tries slides and jumps, an uneven scale, duets, solos, notes off by 20 cents, and
+  aimless singing.
+- src/trend.tests counts false marks of "not stable" in 40,000 recordings of each of seven kinds.
 - test/false_alarms.py counts the built program's false marks and false habits.
 
 The C code runs in a sandbox. That it gives one answer for each number is checked on every call.
