@@ -45,6 +45,7 @@ pub fn find_all(recordings: [Recording]) -> List<Interval> {
 
   var found = List<Interval>()
   for r, recording in recordings {
+    // The earlier recordings are listed in full, and nothing else is yet.
     invariant every interval: Interval {
       is_done = interval.place.recording < r
       found.count(it => it == interval)
