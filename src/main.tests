@@ -108,6 +108,24 @@ test "recordings pool their evidence" with scenarios {
   })
 }
 
+test "a copy of a file is refused, however its table is laid out" with scenarios {
+  original = "bass,middle,top\n200,245,300\n220,269.5,330\n180,220.5,270\n160,196,240\n"
+  exported = """
+    label;top;middle;bass
+    wo;300,0;245;200
+    de;330;269,5;220
+    li;270;220,50;180
+    a;240;196;160
+    ;;;
+
+    """
+
+  with_files([("a.csv", original), ("b.csv", exported)], () => {
+    expect run_command(each("a.csv b.csv", "--list a.csv b.csv"))
+      == refusal("b.csv has the same frequencies as a.csv")
+  })
+}
+
 // The part of a report from a heading up to the next blank line.
 fn section(printed: Str, heading: Str) -> Text {
   printed.split_text("\n\n").first_where(part => part.starts_with(heading)) else panic("it's there")
