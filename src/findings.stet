@@ -1,4 +1,5 @@
 // Everything that's worked out from the recordings.
+import ./copies
 import ./drift { Passage }
 import ./intervals { Interval, Place }
 import ./recording { Chord, Recording }
@@ -22,6 +23,9 @@ pub fn Findings.of(
   min_examples: Int,
   max_spread: F64,
 ) -> Findings {
+  // A copy of a performance never adds to a cluster's examples.
+  proved require copies.has_no_copy(recordings)
+
   claim identical(result.recordings, old recordings)
   claim result.tuning.min_examples == min_examples
 

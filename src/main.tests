@@ -425,3 +425,65 @@ test "the report and the list agree with each other, and with what was sung" wit
     )
   })
 }
+
+// The same chords half of the time, and otherwise a performance that's only just another one.
+fn drawn_variation(take chords: List<List<F64>>, edit rng: random.Rng) -> List<List<F64>> {
+  at = rng.below(chords.size)
+  match rng.below(10) {
+    0 => chords[at][rng.below(3)] *= 1.0 + 1e-12  // This is too little to change its pitch.
+    1 => chords[at][rng.below(3)] = 0.0
+    2 => chords[at].reverse()
+    3 => chords.reverse()
+    4 => chords.insert(at, [0.0, 245.0, 0.0])
+    else => {}
+  }
+
+  chords
+}
+
+// Writes the chords with a drawn separator, order of columns, labels, spellings and empty rows.
+fn drawn_table(take chords: List<List<F64>>, edit rng: random.Rng) -> Text {
+  for _ in 0..rng.below(3) { chords.insert(rng.below(chords.size + 1), [0.0, 0.0, 0.0]) }
+  var rows: List<List<Text>> = [["bass", "middle", "top", "label", "take"]]
+  for chord in chords {
+    cells = chord.map(hertz => {
+      spellings: List<Text> = if hertz == 0.0 {
+        ["", "0", "NA"]
+      } else {
+        ["{hertz}", "0{hertz}", "{hertz}e0"]
+      }
+
+      spellings[rng.below(3)]
+    })
+
+    rows.push(cells + ["bar {rng.below(9)}", "{rng.below(9)}"])
+  }
+
+  var columns = [0, 1, 2, 3, 4]
+  rng.shuffle(edit columns)
+  separator = [",", ";", "\t", "|"][rng.below(4)]
+  rows.map(row => columns.map(at => row[at]).join(separator)).join("\n")
+}
+
+test "the first copy among any files is refused, and no other performance is" with scenarios {
+  set_time_limit(120s)
+  var rng = random.new(each(0..60))
+  original = List.filled_by(rng.between(1, 3), _ => {
+    List.filled_by(3, _ => [0.0, 200.0, 245.5, 300.0][rng.below(4)])
+  })
+
+  sung = List.filled_by(3, _ => drawn_variation(original, edit rng).filter(it => it.sum() > 0.0))
+  tables = sung.map(chords => drawn_table(chords, edit rng))
+  repeats = [(1, 0), (2, 0), (2, 1)].filter(((later, earlier)) => {
+    sung[later] == sung[earlier] and sung[later].any(chord => chord.count(it => it > 0.0) >= 2)
+  })
+
+  with_files([("f0", tables[0]), ("f1", tables[1]), ("f2", tables[2])], () => {
+    result = run_command("--list f0 f1 f2")
+    if repeats.first() is some((later, earlier)) {
+      expect result == refusal("f{later} has the same frequencies as f{earlier}")
+    } else {
+      expect result.exit_code == 0 and result.stderr == ""
+    }
+  })
+}
