@@ -20,8 +20,6 @@
 - **Should an impossible frequency be refused?** Any positive number is read. So `1.046`, meant as
   1,046 Hz, gives huge intervals, which are listed as unassigned unless they recur. A range such as
   30 to 2,000 Hz would point it out.
-- **Is a copy of a file another performance?** Here it is, so its examples count again. Only the
-  same file under two names is refused. Should files with the same frequencies be refused too?
 
 ## Rules that must always hold
 1. Every usable interval is in exactly one cluster, or is listed as unassigned.
@@ -32,6 +30,7 @@
 5. I'm shown only as many clusters as the evidence supports, and none for singing that has none.
 6. An example chord is one from my recordings, and has the interval that it's an example of.
 7. A measurement that can't be read is pointed out to me, and never guessed at or skipped.
+8. A copy of a performance never adds to a cluster's examples.
 
 ## Other rules that a user would notice
 - Columns are found by name in any case, and others are ignored, even if they share a name. Commas,
@@ -42,7 +41,9 @@
   A number that's too small or too large to read, such as `1e-400` or `1e999`, is refused too.
 - A quoted cell may run over several lines, unless it holds what looks like a row of frequencies, as
   it does between two ditto marks. Then the run is refused with its line.
-- A file that's named twice is refused, since its examples would count twice.
+- A file that's named twice is refused, since its examples would count twice. That, or a file that
+  can't be read, is reported before any copy. Of several copies, the first on the command line that
+  repeats an earlier file is named. A file with no usable interval is never a copy.
 - A gap has no sign, so crossed voices count like uncrossed ones, and a unison's size is the average
   distance between the voices, which is a little above 0. A tenth isn't folded into a third.
 - The three pairs of voices are clustered together.

@@ -28,6 +28,10 @@ voice's cell empty. The `label` column is optional, and can hold a time, a bar o
     0:01,123.44,152.81,184.79
     0:03,122.83,165.23,184.18
 
+A copy of a file is refused, since its examples would count twice. That's a file with the same
+frequencies and silences as another, in the same voices and the same order. `200` equals `200.0`,
+and labels, the table's layout and rows in which nobody sings make no difference.
+
 examples/song.csv is made up, and isn't a real ensemble's. This is part of its report. Sizes are in
 cents, so the piano's thirds are 300 and 400, and habit 2 is midway between them.
 
@@ -90,6 +94,9 @@ These are the shares of made-up aimless duets that showed one, with the default 
 stable. An interval that changes at one stroke, or goes away and comes back, shows as two habits or
 one wide one, with no mark. A long slide can be cut into two or three habits.
 
+**Only a whole, exact copy is found.** An excerpt, or a file that differs in even one frequency, is
+taken for another performance, and its examples count again.
+
 Each row counts as fresh evidence, so don't give it every frame of a held chord. Measurements in
 steps much coarser than 10 cents can show up as clusters of their own.
 
@@ -117,6 +124,8 @@ These are proved of reading:
 - A number is read as it was written, and only a zero is taken for silence.
 - Each row that was read becomes one chord, with the same frequencies.
 - There are as many recordings as files.
+- No recording that's analyzed is a copy of another, and only a real copy is refused as one. The
+  names in that refusal are only tested.
 - If a frequency or a file is refused, nothing is reported.
 
 Splitting a file into rows and cells, finding each voice's column, decimal commas, the other marks

@@ -4,6 +4,7 @@
 import cli
 import io
 import system
+import ./copies
 import ./findings { Findings }
 import ./listing
 import ./mixture
@@ -53,6 +54,15 @@ fn refuse_repeats(files: [cli.File]) {
   }
 }
 
+fn refuse_copies(recordings: [Recording]) {
+  claim succeeds == copies.has_no_copy(recordings)
+
+  found = copies.find_first(recordings) else return
+  fail Failure.bad_input(
+    "{recordings[found.later].name} has the same frequencies as {recordings[found.earlier].name}"
+  )
+}
+
 fn run(options: Options) {
   // If a cell or a file can't be read, nothing is reported.
   claim before io.write_stdout(_) {
@@ -74,6 +84,7 @@ fn run(options: Options) {
 
   refuse_repeats(options.files)
   recordings = options.files.map(file => read_recording(file))
+  refuse_copies(recordings)
   found = Findings.of(recordings, options.min_examples, options.max_spread)
   output = if options.list { listing.write(found) } else { report.write(found) }
   io.write_stdout(output) catch e {

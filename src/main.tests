@@ -101,7 +101,8 @@ test "loose singing is a cluster only if the director allows its spread" with sc
 }
 
 test "recordings pool their evidence" with scenarios {
-  with_files([("one", song), ("two", song)], () => {
+  longer = "{song}\n,,,270"
+  with_files([("one", song), ("two", longer)], () => {
     printed = run_command("one two").stdout
     expect printed.contains("habit 2  701.9     2.6       8")
     expect printed.contains("one:9 (slip)") and printed.contains("two:9 (slip)")
@@ -123,6 +124,35 @@ test "a copy of a file is refused, however its table is laid out" with scenarios
   with_files([("a.csv", original), ("b.csv", exported)], () => {
     expect run_command(each("a.csv b.csv", "--list a.csv b.csv"))
       == refusal("b.csv has the same frequencies as a.csv")
+  })
+}
+
+test "an excerpt, another order or one other frequency isn't a copy, and nor is a solo"
+    with scenarios {
+  files: [(Str, [u8])] = [
+    ("a", "bass,middle,top\n200,245,300\n220,269.5,330\n"),
+    ("b", "bass,middle,top\n200,245,300\n220,269.5,330.01\n"),
+    ("c", "bass,middle,top\n220,269.5,330\n200,245,300\n"),
+    ("d", "bass,middle,top\n200,245,300\n"),
+    ("solo1", "bass,middle,top\n,245,\n"),
+    ("solo2", "bass,middle,top\n,245,\n"),
+  ]
+
+  with_files(files, () => {
+    result = run_command("--list a b c d solo1 solo2")
+    expect result.exit_code == 0 and result.stdout.lines().size == 1 + 21
+    expect result.stdout.count("rare 1") == 14 and result.stdout.count("rare 2") == 7
+  })
+}
+
+test "the first copy is named, but only if every file can be read and is named once"
+    with scenarios {
+  duet = "bass,middle,top\n200,245,\n"
+  with_files([("a", song), ("b", duet), ("b2", duet), ("a2", song), ("bad", "bass\n")], () => {
+    expect run_command("a b b2 a2") == refusal("b2 has the same frequencies as b")
+    expect run_command("a a2 b b") == refusal("b is the same file as b")
+    expect run_command("a a2 nope") == refusal("nope: no such file or folder")
+    expect run_command("a a2 bad").stderr.contains("bad: there's no column named middle.")
   })
 }
 
