@@ -1,0 +1,45 @@
+// A choir with steps of 171 cents, which drops by 120 at line 34.
+const key_change: Str = embed "../examples/key_change.csv"
+
+const caution = "If the choir changed key, the drift may be wrong from there on."
+
+fn findings_in(song: Str) -> Findings { Findings.of([Recording.parse("s.csv", song)], 8, 50.0) }
+
+// The lines under the report's heading for drift.
+fn drift_lines(found: Findings) -> List<Text> {
+  printed = write(found)
+  section = printed.split_text("\n\n").first_where(it => it.starts_with("SHARED DRIFT"))
+    else panic("it's there")
+  section.lines()[1..].map(line => "{line}")
+}
+
+test "a drop that's taken for a rise keeps its figures, and has a warning" {
+  expect drift_lines(findings_in(key_change)) == [
+    "s.csv: +50 by line 58. Known in 8 of 8 passages.",
+    "  from line  2  10  18  26   34   42   50   58",
+    "  drift      0  -1   0   0  +49  +50  +49  +50",
+    "  Large moves: +49 at line 34. {caution}",
+  ]
+}
+
+// Two passages, each of which goes up through four chords and down again.
+fn verse(chords: Str) -> Text {
+  rising = chords.words().map(chord => "{chord}\n")
+  (rising + rising.reversed()).join("").repeat(2)
+}
+
+test "a move of 30 cents isn't large, but one of 31 is, and so is one across a silence" {
+  song = "bass,middle,top\n"
+    + verse("120.0,146.89,180.0 132.49,162.18,198.74 146.28,179.06,219.43 161.51,197.69,242.27")
+    + verse("117.94,144.36,176.91 130.21,159.39,195.33 143.77,175.98,215.66 158.73,194.3,238.11")
+    + verse("115.85,141.8,173.77 127.9,156.56,191.86 141.22,172.86,211.83 155.92,190.85,233.88")
+    + ",,\n".repeat(8)
+    + verse("118.28,144.78,177.42 130.59,159.85,195.89 144.18,176.49,216.28 159.19,194.86,238.79")
+
+  expect drift_lines(findings_in(song)) == [
+    "s.csv: -25 by line 66. Known in 8 of 9 passages.",
+    "  from line  2  10   18   26   34   42   58   66",
+    "  drift      0   0  -30  -30  -61  -61  -25  -25",
+    "  Large moves: -31 at line 34, +36 at line 58. {caution}",
+  ]
+}
