@@ -1,3 +1,6 @@
+import random
+import ./synthetic
+
 // A choir with steps of 171 cents, which drops by 120 at line 34.
 const key_change: Str = embed "../examples/key_change.csv"
 
@@ -42,4 +45,41 @@ test "a move of 30 cents isn't large, but one of 31 is, and so is one across a s
     "  drift      0   0  -30  -30  -61  -61  -25  -25",
     "  Large moves: -31 at line 34, +36 at line 58. {caution}",
   ]
+}
+
+// Up to 30 passages, which is more than a table shows. The choir may move or rest at each of them.
+fn restless_song(edit rng: random.Rng) -> Text {
+  var rows = List<List<F64>>(), level = 0.0
+  for passage in 0..rng.between(2, 30) {
+    has_opened = passage >= 2
+    if has_opened and rng.chance(0.3) { level += F64(rng.between(25, 40) * [-1, 1][rng.below(2)]) }
+    cents = if has_opened and rng.chance(0.2) { synthetic.silence } else { level }
+    sung = synthetic.song(1, 8, 1200.0 / 7.0, error: rng.float())
+    rows.append(synthetic.bent(sung, (_, _) => cents))
+  }
+
+  synthetic.as_table(rows)
+}
+
+test "each recording's large moves are all under its own table, and no others" {
+  var rng = random.new(each(0..40))
+  names = ["one", "two"]
+  found = Findings.of(names.map(name => Recording.parse(name, restless_song(edit rng))), 8, 50.0)
+  var lines = drift_lines(found)
+  for at, passages in found.drifts {
+    expect lines[0].starts_with(names[at]) and lines[2].starts_with("  drift")
+    lines.remove_range(0, 3)
+
+    known = passages.filter_map(it => it.drift.map(cents => (it.start + 2, cents)))
+    moves = List.filled_by(known.size - 1, i => (known[i + 1].0, known[i + 1].1 - known[i].1))
+    large = moves.filter(((_, cents)) => cents < -30 or cents > 30).map(((line, cents)) => {
+      "{if cents < 0 { "-" } else { "+" }}{cents.abs()} at line {line}"
+    })
+
+    if large.size > 0 {
+      expect lines.remove(0) == "  Large moves: {large.join(", ")}. {caution}"
+    }
+  }
+
+  expect lines.is_empty()
 }
