@@ -10,10 +10,10 @@
 - **How much evidence "supports" a cluster?** Rule 5 can only hold most of the time. A short, aimless
   recording in a narrow range shows a habit up to one time in five (README.md has the rates). A
   stricter test would lose real habits in short recordings. Which would the director rather risk?
-- **Is a sudden change of pitch "drift"?** The spec says gradual, so only 50 cents in a passage is
-  followed. A drop of 120 cents in a scale of 171-cent steps is reported as a rise of about 50, with
-  no warning, since the notes fit both. Refusing moves past about 25 cents would make more of those
-  unknown, and lose fast slides. Or the director could mark each change of key. Which suits her?
+- **Should a move that's split between two passages be pointed out?** A passage with a jump in its
+  middle can get a drift between the two pitches, so that neither move is over 30 cents. Rule 9 then
+  allows no warning (README.md has the rate). Looking two passages back would find more of those,
+  but would also mark fast slides.
 - **Is a habit "stable" if it's heard in only part of a performance?** Thirds of 320 cents in the
   first half and 380 in the second are two habits, with no mark, since a song's sections may use
   different chords. Should the report say where each habit is heard?
@@ -31,6 +31,8 @@
 6. An example chord is one from my recordings, and has the interval that it's an example of.
 7. A measurement that can't be read is pointed out to me, and never guessed at or skipped.
 8. A copy of a performance never adds to a cluster's examples.
+9. Every move of more than 30 cents in a recording's known drift is pointed out in the report, and
+   no other is.
 
 ## Other rules that a user would notice
 - Columns are found by name in any case, and others are ignored, even if they share a name. Commas,

@@ -55,6 +55,16 @@ cents, so the piano's thirds are 300 and 400, and habit 2 is midway between them
 Under each pair of voices are its own average, and how often it sang the interval. The report also
 lists any clusters with too few examples, and every unassigned interval.
 
+A move is large if a passage's drift is more than 30 cents from the last one that's known before it,
+even across unknown passages, and whether or not the table shows it. A line under the table gives
+each one, with the line at which the later passage starts. In examples/key_change.csv, which is also
+made up, a choir with steps of 171 cents drops by 120. Its notes fit a rise of about 50 just as well.
+
+    examples/key_change.csv: +50 by line 58. Known in 8 of 8 passages.
+      from line  2  10  18  26   34   42   50   58
+      drift      0  -1   0   0  +49  +50  +49  +50
+      Large moves: +49 at line 34. If the choir changed key, the drift may be wrong from there on.
+
 It exits with 1 for a file that it can't use, 2 for a wrong command line, and 3 if output was lost.
 A file of 300,000 chords takes a few seconds.
 
@@ -70,10 +80,15 @@ A file of 300,000 chords takes a few seconds.
 
 ## Where it can be wrong
 **Put a change of key in a new file.** A jump that lands within about 70 cents of another note of
-the scale can be taken for a move to that note. The drift is then off by that step, with no warning.
-In a scale of semitones, any jump past 50 cents is like that. Hundreds of loosely sung chords after
-a jump can also be matched wrongly. So can a slide of more than about 6 cents a chord. The habits
-aren't affected by any of these.
+the scale can be taken for a move to that note. The drift is then off by that step. In a scale of
+semitones, any jump past 50 cents is like that. Hundreds of loosely sung chords after a jump can
+also be matched wrongly. So can a slide of more than about 6 cents a chord. The habits aren't
+affected by any of these.
+
+**A jump of nearly a whole step still gets no warning,** since it moves the drift by 30 cents or
+less. A jump in the middle of a passage may get none either, if it's split into two small moves. Of
+30 made-up songs that dropped by 120 cents there, 13 had neither a warning nor an unknown ending.
+When they dropped at the start of a passage, all had one or the other.
 
 Drift is measured from about eight opening chords, so their errors carry through the song. A passage
 can be off by about twice as much as a typical note is.
@@ -107,6 +122,7 @@ These are proved, for any run that finishes, starting from the pitches that were
 - A cluster is a habit just when it's heard in as many different chords as the director requires.
 - Moving all of a chord's pitches by the same amount leaves its intervals as they were.
 - A habit's examples are one to three of its own intervals, each from a different chord.
+- Given the drifts, every move of more than 30 cents is found, once and in order, and no other is.
 
 These are proved of what's printed:
 - It's the report or the list, and is worked out with the director's own `--min-examples`.
@@ -117,8 +133,8 @@ These are proved of what's printed:
 - Each chord that's chosen for rehearsal is from the recordings, and has its habit's interval.
 
 Those proofs stop where the cells are handed to Stet's libraries, which write the decimals, line up
-the columns and quote the CSV. The report's summary, that its rehearsal rows are printed and what
-they say, and the other cells, such as files, lines and voices, are only tested.
+the columns and quote the CSV. The report's summary, that its rehearsal rows and large moves are
+printed and what they say, and the other cells, such as files, lines and voices, are only tested.
 
 These are proved of reading:
 - A number is read as it was written, and only a zero is taken for silence.

@@ -151,6 +151,17 @@ fn drift_text(recording: Recording, passages: [Passage]) -> Text {
   "{name}: {signed(last_drift)} by line {last_line}. "
     + "Known in {known.size} of {passages.size} passages.{unknown_ending(recording, passages)}\n"
     + table_text
+    + large_moves_text(recording, passages)
+}
+
+fn large_moves_text(recording: Recording, passages: [Passage]) -> Text {
+  moves = drift.large_moves(passages).map(move => {
+    "{signed(move.cents)} at line {recording.chords[passages[move.passage].start].line}"
+  })
+
+  if moves.is_empty() { return "" }
+  "  Large moves: {moves.join(", ")}. "
+    + "If the choir changed key, the drift may be wrong from there on.\n"
 }
 
 // Without this, the last drift that's known could be taken for where the performance ended.

@@ -67,10 +67,14 @@ test "each recording's large moves are all under its own table, and no others" {
   found = Findings.of(names.map(name => Recording.parse(name, restless_song(edit rng))), 8, 50.0)
   var lines = drift_lines(found)
   for at, passages in found.drifts {
+    known = passages.filter_map(it => it.drift.map(cents => (it.start + 2, cents)))
+    if known.size < 2 {
+      expect lines.remove(0) == "{names[at]}: unknown, since too few notes come back."
+      continue
+    }
+
     expect lines[0].starts_with(names[at]) and lines[2].starts_with("  drift")
     lines.remove_range(0, 3)
-
-    known = passages.filter_map(it => it.drift.map(cents => (it.start + 2, cents)))
     moves = List.filled_by(known.size - 1, i => (known[i + 1].0, known[i + 1].1 - known[i].1))
     large = moves.filter(((_, cents)) => cents < -30 or cents > 30).map(((line, cents)) => {
       "{if cents < 0 { "-" } else { "+" }}{cents.abs()} at line {line}"
