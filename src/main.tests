@@ -272,6 +272,26 @@ test "bad input is refused, and nothing is reported" with scenarios {
   })
 }
 
+test "a frequency that nobody sings is refused as it was written, even in a solo" with scenarios {
+  (text, complaint) = each(
+    ("bass;middle;top\n200;245;300\n349;523;1,046\n", "line 3: the top has \"1,046\""),
+    ("bass,middle,top\n19.99,,\n", "line 2: the bass has \"19.99\""),
+    ("bass,middle,top\n200,5000.01,300\n", "line 2: the middle has \"5000.01\""),
+  )
+
+  with_files([("s.csv", text)], () => {
+    expect run_command(each("s.csv", "--list s.csv"))
+      == refusal("s.csv: {complaint}, which is outside 20 to 5,000 hertz")
+  })
+}
+
+test "20 and 5,000 hertz are both allowed" with scenarios {
+  with_files([("s.csv", "bass,middle,top\n20,40,0\n0,2500,5e3\n")], () => {
+    expect run_command("--list s.csv").stdout.lines()[1..]
+      == ["s.csv,2,,bass-middle,1200.000,,unassigned", "s.csv,3,,middle-top,1200.000,,unassigned"]
+  })
+}
+
 test "a reader that goes away ends the command with 141" with scenarios {
   with_files([("song", song)], () => {
     process = start_command("--list song")
