@@ -148,10 +148,10 @@ fn parse_frequency(cell: Str, has_decimal_commas: Bool) -> Hertz? {
 
 // Returns none for a zero.
 fn parse_number(text: Str) -> Hertz? {
-  // A frequency is the number that was written, and one that can be read is never refused.
+  // A frequency is the number that was written, and is used just when it's 20 to 5,000 hertz.
   claim if succeeds and result is some(hertz) { text.to_float() == F64(hertz) }
-  claim if text.to_float() is some(number) and number > 0.0 and number.is_finite() {
-    succeeds and result is not none
+  claim if text.to_float() is some(number) {
+    (succeeds and result is not none) == (20.0 <= number <= 5000.0)
   }
 
   // No measurement is taken for silence: any digit but 0 is in the exponent.

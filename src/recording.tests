@@ -97,6 +97,38 @@ test "a number of any size is read or refused, and only 0 is silence" (
   }
 }
 
+fn range_refusal(voice: Voice, cell: Str) -> Text {
+  "line 2: the {voice.name} has \"{cell}\", which is outside 20 to 5,000 hertz"
+}
+
+// Tries a number in each voice, alone and in a chord, with a decimal point and a decimal comma.
+fn check_range(hertz: F64) {
+  for voice in Voice.all {
+    for cell in ["{hertz}", "{hertz}".replace(".", ",")] {
+      for others in ["", "200"] {
+        row = Voice.all.map(it => if it == voice { "{cell}" } else { "{others}" })
+        text = "bass;middle;top\n{row.join(";")}\n"
+        if 20.0 <= hertz <= 5000.0 {
+          expect frequencies_in(text)[0][Int(voice)] == hertz
+        } else {
+          expect refusal_of(text) == range_refusal(voice, cell)
+        }
+      }
+    }
+  }
+}
+
+type Positive = F64 where it > 0.0 and it.is_finite()
+
+test "any positive number is used if it's 20 to 5,000 hertz, or else refused" (hertz: Positive) {
+  check_range(hertz)
+}
+
+test "the range ends at exactly 20 and 5,000 hertz" {
+  end = each(20.0, 5000.0).bits()
+  check_range(F64.from_bits(each(end - 1, end, end + 1)))
+}
+
 test "a table of the wrong shape is refused" {
   expect refusal_of("bass,middle\n200,250\n").starts_with("there's no column named top.")
   expect refusal_of("200,250,300\n").starts_with("there's no column named bass.")
