@@ -17,9 +17,6 @@
 - **Is a habit "stable" if it's heard in only part of a performance?** Thirds of 320 cents in the
   first half and 380 in the second are two habits, with no mark, since a song's sections may use
   different chords. Should the report say where each habit is heard?
-- **Should an impossible frequency be refused?** Any positive number is read. So `1.046`, meant as
-  1,046 Hz, gives huge intervals, which are listed as unassigned unless they recur. A range such as
-  30 to 2,000 Hz would point it out.
 
 ## Rules that must always hold
 1. Every usable interval is in exactly one cluster, or is listed as unassigned.
@@ -33,14 +30,17 @@
 8. A copy of a performance never adds to a cluster's examples.
 9. Every move of more than 30 cents in a recording's known drift is pointed out in the report, and
    no other is.
+10. No frequency outside 20 to 5,000 hertz is ever used, and none inside is refused for its size.
 
 ## Other rules that a user would notice
 - Columns are found by name in any case, and others are ignored, even if they share a name. Commas,
   tabs, semicolons or bars separate cells, as they do the voices' names. With semicolons, a frequency
   may have a decimal comma. Files are UTF-8.
 - A voice is silent if its cell is empty, or has `0`, `-`, `NA`, `NaN` or `--undefined--`. Any other
-  cell has to be a positive number, or the run is refused with its line, and nothing is reported.
-  A number that's too small or too large to read, such as `1e-400` or `1e999`, is refused too.
+  cell has to be a frequency, or the run is refused with its line, and nothing is reported. A
+  negative number, or one that's too small or too large to read, such as `1e-400` or `1e999`, "isn't
+  a frequency". Any other number that's out of range "is outside 20 to 5,000 hertz".
+- Numbers are read to about 16 digits, before they're compared with the range or with each other.
 - A quoted cell may run over several lines, unless it holds what looks like a row of frequencies, as
   it does between two ditto marks. Then the run is refused with its line.
 - A file that's named twice is refused, since its examples would count twice. That, or a file that

@@ -21,7 +21,8 @@ build. Keep the folder out/ together, since the C code is beside the command.
 
 Give it one file for each performance. Each has its own drift, and their intervals are pooled. A file
 is a table with one row for each chord, in the order sung, and frequencies in hertz. Leave a silent
-voice's cell empty. The `label` column is optional, and can hold a time, a bar or a syllable.
+voice's cell empty. A frequency below 20 or above 5,000 hertz is refused, even in a solo. The `label`
+column is optional, and can hold a time, a bar or a syllable.
 
     label,bass,middle,top
     0:00,135.86,180.78,204.86
@@ -138,6 +139,7 @@ printed and what they say, and the other cells, such as files, lines and voices,
 
 These are proved of reading:
 - A number is read as it was written, and only a zero is taken for silence.
+- A number is taken as a frequency just when it's from 20 to 5,000.
 - Each row that was read becomes one chord, with the same frequencies.
 - There are as many recordings as files.
 - No recording that's analyzed is a copy of another, and only a real copy is refused as one. The

@@ -1,7 +1,8 @@
 // Frequencies, and the logarithmic scale on which intervals are measured.
 import ./libm { Libm }
 
-pub type Hertz = F64 where it > 0.0 and it.is_finite()
+// Nobody sings outside this range, so a number that's outside it is a mistake.
+pub type Hertz = F64 where 20.0 <= it <= 5000.0
 
 // A pitch, or the distance between two, in thousandths of a cent. An octave has 1,200 cents. That's
 // far finer than any measurement, and unlike floats, whole numbers add and subtract exactly.

@@ -1,9 +1,9 @@
 test "an octave is 1,200 cents, and a pure fifth is 701.955" {
-  expect pitches_of([1.0, 2.0, 3.0, 0.5]) == [0, 1_200_000, 1_901_955, -1_200_000]
+  expect pitches_of([64.0, 128.0, 192.0, 32.0]) == [7_200_000, 8_400_000, 9_101_955, 6_000_000]
 }
 
 test "the lowest and highest frequencies have a pitch" {
-  expect pitches_of([5e-324, F64.max_value()]) == [-1_288_800_000, 1_228_800_000]
+  expect pitches_of([20.0, 5000.0]) == [5_186_314, 14_745_255]
 }
 
 expect in_cents(701_955) == 701.955

@@ -20,10 +20,15 @@ pub fn Chord.note(self, voice: Voice) -> Note? {
   @notes[Int(voice)]
 }
 
+pub table CellFault | complaint: Str {
+  not_a_frequency   | "isn't a frequency in hertz"
+  out_of_range      | "is outside 20 to 5,000 hertz"
+}
+
 pub type ReadError =
   | bad_table(csv.ParseError)
   | missing_column(Voice)
-  | bad_frequency(line: Size, voice: Voice, cell: Text)
+  | bad_frequency(line: Size, voice: Voice, cell: Text, fault: CellFault)
   | quoted_measurements(line: Size)
 
 pub fn ReadError.message(self) -> Text {
@@ -31,8 +36,8 @@ pub fn ReadError.message(self) -> Text {
     :bad_table(error) => "line {error.line}: {error.kind.message()}"
     :missing_column(voice) =>
       "there's no column named {voice.name}. The first row has to name bass, middle and top"
-    :bad_frequency(line, voice, cell) =>
-      "line {line}: the {voice.name} has \"{cell}\", which isn't a frequency in hertz"
+    :bad_frequency(line, voice, cell, fault) =>
+      "line {line}: the {voice.name} has \"{cell}\", which {fault.complaint}"
     :quoted_measurements(line) =>
       "line {line}: a quote mark isn't closed until a later line, and hides the frequencies between"
   }
@@ -65,8 +70,8 @@ fn read_rows(text: Str) -> List<Row> {
       frequencies[Int(voice)] = parse_frequency(
         cell,
         has_decimal_commas: separator == ';',
-      ) catch _ {
-        fail ReadError.bad_frequency(reader.line, voice, cell)
+      ) catch fault {
+        fail ReadError.bad_frequency(reader.line, voice, cell, fault)
       }
     }
 
@@ -133,8 +138,6 @@ fn hides_a_row(cell: Str, separator: csv.Separator, columns: Size) -> Bool {
 
 fn is_number(text: Str) -> Bool { text.trim().replace(",", ".").to_float() is not none }
 
-type NotAFrequency {}
-
 // What people, spreadsheets and pitch trackers write where there's no pitch. Some also write 0.
 const silence_marks: List<Text> = ["", "-", "na", "nan", "--undefined--"]
 
@@ -161,13 +164,14 @@ fn parse_number(text: Str) -> Hertz? {
     }
   }
 
-  number = text.to_float() else fail NotAFrequency {}
+  number = text.to_float() else fail CellFault.not_a_frequency
 
   // The digits decide what's a zero, since a number as small as 1e-400 is read as 0.0 too.
   mantissa = text.bytes[..text.bytes.find_or_end('e')]
   if number == 0.0 and not mantissa.any(byte => byte is '1'..='9') { return none }
 
-  hertz = Hertz.of(number) else fail NotAFrequency {}
+  if number <= 0.0 or not number.is_finite() { fail CellFault.not_a_frequency }
+  hertz = Hertz.of(number) else fail CellFault.out_of_range
   hertz
 }
 

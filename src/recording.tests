@@ -47,7 +47,7 @@ test "a number that's too small to read is refused, however it's written" {
     == "line 2: the top has \"{cell}\", which isn't a frequency in hertz"
 }
 
-type Reading = sung | silent | refused
+type Reading = sung | silent | out_of_range | refused
 
 // What NOTES.md says of a cell, worked out from its characters, without reading it as a float. It
 // doesn't know a float's range, so it's only for short cells.
@@ -60,7 +60,13 @@ fn plain_reading(cell: Str) -> Reading {
   digits = "{whole}{fraction else ""}"
   if not is_digits(digits) or not is_digits(without_sign(exponent else "0")) { return :refused }
   if digits.bytes.all(digit => digit == '0') { return :silent }
-  if text.starts_with("-") { :refused } else { :sung }
+  if text.starts_with("-") { return :refused }
+
+  // Numbers are in order by how many places they have before the point, and then by their digits.
+  power = (exponent else "0").to_int() else panic("it has only a few digits")
+  places = whole.size - digits.skip(0, "0") + power
+  size: (Int, Str) = (places, digits.trim_chars("0"))
+  if (2, "2") <= size <= (4, "5") { :sung } else { :out_of_range }
 }
 
 fn without_sign(text: Str) -> Str { text.strip_prefix("+") else text.trim_prefix("-") }
@@ -68,7 +74,14 @@ fn without_sign(text: Str) -> Str { text.strip_prefix("+") else text.trim_prefix
 fn is_digits(text: Str) -> Bool { text.size > 0 and text.bytes.all(byte => byte.is_digit()) }
 
 fn reading_of(cell: Str) -> Reading {
-  rows = read_rows("bass,middle,top\n200,{cell},300\n") catch _ { return :refused }
+  rows = read_rows("bass,middle,top\n200,{cell},300\n") catch error {
+    return if error is ReadError(:bad_frequency(_, _, _, :out_of_range)) {
+      :out_of_range
+    } else {
+      :refused
+    }
+  }
+
   if rows[0].frequencies[1] is none { :silent } else { :sung }
 }
 
@@ -86,14 +99,17 @@ test "a number of any size is read or refused, and only 0 is silence" (
   digits: u32,
   power: Exponent,
 ) {
-  text = "bass,middle,top\n{digits}e{power},,\n"
+  cell = "{digits}e{power}"
+  text = "bass,middle,top\n{cell},,\n"
   magnitude = F64(digits).log10() + F64(power)
   if digits == 0 {
     expect frequencies_in(text) == [[-1.0, -1.0, -1.0]]
-  } else if magnitude.abs() < 308.0 {
+  } else if plain_reading(cell) == :sung {
     expect frequencies_in(text)[0][0].log10().is_near(magnitude, 1e-9)
+  } else if magnitude.abs() < 308.0 {
+    expect refusal_of(text) == range_refusal(:bass, cell)
   } else {
-    expect refusal_of(text).starts_with("line 2: the bass has") or frequencies_in(text)[0][0] > 0.0
+    expect refusal_of(text).starts_with("line 2: the bass has")
   }
 }
 
