@@ -1,22 +1,10 @@
 # Notes
 
 ## Open questions about the spec
-- **What is an "example" of a cluster?** Here it's a chord. A chord with two thirds in it is one
-  example of the third, and not two. That's the stricter reading, so a habit also has enough
-  examples if the director counts intervals.
-- **How many examples does she require?** She says with `--min-examples`. It's 8 if she doesn't.
-- **Which intervals are "usable"?** Here, the gap between any two voices that were both measured in
-  the same chord. A chord with a silent voice still gives one interval.
-- **How much evidence "supports" a cluster?** Rule 5 can only hold most of the time. A short, aimless
-  recording in a narrow range shows a habit up to one time in five (README.md has the rates). A
-  stricter test would lose real habits in short recordings. Which would the director rather risk?
 - **Should a move that's split between two passages be pointed out?** A passage with a jump in its
   middle can get a drift between the two pitches, so that neither move is over 30 cents. Rule 9 then
   allows no warning (README.md has the rate). Looking two passages back would find more of those,
   but would also mark fast slides.
-- **Is a habit "stable" if it's heard in only part of a performance?** Thirds of 320 cents in the
-  first half and 380 in the second are two habits, with no mark, since a song's sections may use
-  different chords. Should the report say where each habit is heard?
 
 ## Rules that must always hold
 1. Every usable interval is in exactly one cluster, or is listed as unassigned.
@@ -24,7 +12,9 @@
 3. A cluster with fewer examples than I require is never presented as a tuning habit.
 4. If the whole choir sinks or rises, that's reported as drift, and doesn't change the intervals.
    Drift that can't be followed is called unknown (README.md says where that can't be told).
-5. I'm shown only as many clusters as the evidence supports, and none for singing that has none.
+5. I'm shown only as many clusters as the evidence supports, and none for singing that has none,
+   though luck can show one, at the rates in README.md. I'd rather keep a short recording's real
+   habits than have a stricter test.
 6. An example chord is one from my recordings, and has the interval that it's an example of.
 7. A measurement that can't be read is pointed out to me, and never guessed at or skipped.
 8. A copy of a performance never adds to a cluster's examples.
@@ -46,12 +36,16 @@
 - A file that's named twice is refused, since its examples would count twice. That, or a file that
   can't be read, is reported before any copy. Of several copies, the first on the command line that
   repeats an earlier file is named. A file with no usable interval is never a copy.
+- An interval is usable if both of its voices were measured, so a chord with one silent voice still
+  gives one.
 - A gap has no sign, so crossed voices count like uncrossed ones, and a unison's size is the average
   distance between the voices, which is a little above 0. A tenth isn't folded into a third.
 - The three pairs of voices are clustered together.
 - Two intervals need a valley between them to be two clusters. That takes about 2.7 spreads, and at
   least 14 cents. One or two intervals alone are too few to show a cluster.
 - A cluster has to be twice as crowded as the unassigned intervals on each side of it.
+- An example is a distinct chord, so a chord with two thirds is one example of the third. A habit
+  needs 8, unless `--min-examples` says otherwise.
 - `--min-examples` doesn't change the clusters. One with too few examples keeps its intervals, is
   shown as "rare" under its own heading, and has no chords for rehearsal.
 - `--max-spread` has to be at least 5. It's compared with the fitted curve's spread, which can differ
@@ -60,6 +54,8 @@
   with under one chance in 1,000 of that being luck. That takes at least 14 chords. The chance is
   for each habit, and supposes that one chord's error doesn't carry over to the next. A change
   in just one pair of voices, or one recording, counts too, and the report names the largest.
+- An interval that changes at one stroke needs no mark, since a song's sections may use different
+  chords.
 - Drift is in whole cents, from the average pitch of the opening passage, and a chord has its
   passage's drift. The opening is the first passage in which two voices have three notes each.
 - Drift is unknown before the opening, and where fewer than two voices come back to notes that they

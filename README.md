@@ -156,6 +156,7 @@ drift, and marking a habit as not stable.
   against each other and against plain arithmetic.
 - src/drift.tests tries slides and jumps, an uneven scale, duets, solos, notes off by 20 cents, and
   aimless singing.
+- src/report.tests checks the line of large moves in songs that move and rest at random.
 - src/trend.tests counts false marks of "not stable" in 40,000 recordings of each of seven kinds.
 - test/false_alarms.py counts the built program's false marks and false habits.
 
