@@ -49,6 +49,7 @@ pub fn find_first(recordings: [Recording]) -> Repeat? {
 
   var seen = Map<List<ChordKey>, Size>()
   for later, recording in recordings {
+    // There's no copy so far, and `seen` has just the keys of the earlier recordings.
     invariant has_no_copy(recordings[..later])
     invariant every key, at in seen { at < later and key == key_of(recordings[at]) }
     invariant every at in 0..later { seen.has(key_of(recordings[at])) }
