@@ -1,10 +1,7 @@
 # Notes
 
 ## Open questions about the spec
-- **Should a move that's split between two passages be pointed out?** A passage with a jump in its
-  middle can get a drift between the two pitches, so that neither move is over 30 cents. Rule 9 then
-  allows no warning (README.md has the rate). Looking two passages back would find more of those,
-  but would also mark fast slides.
+None.
 
 ## Rules that must always hold
 1. Every usable interval is in exactly one cluster, or is listed as unassigned.
@@ -21,6 +18,12 @@
 9. Every move of more than 30 cents in a recording's known drift is pointed out in the report, and
    no other is.
 10. No frequency outside 20 to 5,000 hertz is ever used, and none inside is refused for its size.
+11. A rehearsal never changes a habit or a target, and is never judged against a cluster with too
+    few examples.
+12. Every usable interval of a rehearsal is counted exactly once, as narrow, in tune, wide or
+    unmatched.
+13. Moving all of a rehearsal chord's pitches by the same amount changes no verdict, nor which voice
+    is named.
 
 ## Other rules that a user would notice
 - Columns are found by name in any case, and others are ignored, even if they share a name. Commas,
@@ -35,7 +38,8 @@
   it does between two ditto marks. Then the run is refused with its line.
 - A file that's named twice is refused, since its examples would count twice. That, or a file that
   can't be read, is reported before any copy. Of several copies, the first on the command line that
-  repeats an earlier file is named. A file with no usable interval is never a copy.
+  repeats an earlier file is named. A file with no usable interval is never a copy. All of that is
+  done for the old recordings first, and then for the rehearsals among themselves.
 - An interval is usable if both of its voices were measured, so a chord with one silent voice still
   gives one.
 - A gap has no sign, so crossed voices count like uncrossed ones, and a unison's size is the average
@@ -62,7 +66,21 @@
   sang while it was known. So after a jump that it can't follow, it's unknown until the choir comes
   back. It's unknown throughout unless a third of the later passages match far better than chance.
   Solos and silences don't count toward that either way.
+- A move that's split between two passages needs no warning, if neither part is over 30 cents.
 - A habit has up to three example chords. Those within one spread of its size come first, then whole
   chords in which every interval is a habit, and then the closest.
 - Control characters in a label or a file's name are replaced, and `--list` marks any cell that a
   spreadsheet could run as a formula.
+- A habit's target for a pair of voices is that pair's own average, if the pair sang it at least
+  `--min-examples` times. Otherwise it's the habit's size.
+- A rehearsal's interval is matched to its pair's nearest target, the lower in a tie. It's unmatched
+  if none is within 100 cents, or if a rare cluster's size is strictly nearer. Otherwise it's in tune
+  within the tolerance, and narrow or wide beyond. Below a target of under 50 cents, it's always in
+  tune. Sizes are compared in thousandths of a cent, and "within" includes the limit.
+- A voice is named if its chord's three intervals are matched, only the one without it is in tune,
+  and its own two agree that it's sharp, or that it's flat. A voice at the same pitch says neither.
+  Its error is the average of their distances from their targets, and is only rounded for printing.
+- A comparison leaves out any section that has no rows. The "isn't stable" lines of all the habits
+  follow the table of habits, so they're left out with it if nothing was matched.
+- A comparison counts chords as the report does, with solos and silent rows. Its notes and intervals
+  come in the order sung, with files in the order given.
