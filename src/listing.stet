@@ -31,7 +31,7 @@ fn entries_of(found: Findings) -> List<Entry> {
   // Each interval that was sung has one row, which names its own cluster, and there are no others.
   claim every interval: Interval {
     times_entered(result, interval)
-      == if intervals.was_sung(interval, found.recordings) { 1 } else { 0 }
+      == if intervals.was_sung(interval, found.sung.recordings) { 1 } else { 0 }
   }
 
   claim every entry in result { is_assigned(found.tuning, entry.interval, entry.assignment) }
@@ -82,14 +82,14 @@ fn cells_of(found: Findings, entry: Entry) -> [Text; 7] {
   claim result[6] == entry.assignment.title()
 
   interval = entry.interval
-  chord = found.chord_at(interval.place)
+  chord = found.sung.chord_at(interval.place)
   [
-    printf.replace_control_chars(found.recordings[interval.place.recording].name),
+    printf.replace_control_chars(found.sung.recordings[interval.place.recording].name),
     "{chord.line}",
     printf.replace_control_chars(chord.label),
     interval.pair.title,
     pitch.in_cents(interval.size).to_fixed(3),
-    found.drift_at(interval.place).map(cents => "{cents}") else "",
+    found.sung.drift_at(interval.place).map(cents => "{cents}") else "",
     entry.assignment.title(),
   ]
 }

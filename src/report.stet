@@ -4,6 +4,7 @@ import unicode { Align }
 import ./drift { Passage }
 import ./findings { Findings }
 import ./intervals { Interval, Pair, Place }
+import ./performances { Performances }
 import ./pitch { Millicents }
 import ./recording { Chord, Recording }
 import ./rehearsal
@@ -20,7 +21,7 @@ pub fn write(found: Findings) -> Text {
   claim before example_row(_, number, _, example) {
     tuning.is_assigned(found.tuning, example, :habit(number))
       and chords_in(found.tuning.habits[number]) >= found.tuning.min_examples
-      and intervals.was_sung(example, found.recordings)
+      and intervals.was_sung(example, found.sung.recordings)
   }
 
   // No cluster or unassigned interval is left out.
@@ -29,10 +30,10 @@ pub fn write(found: Findings) -> Text {
   claim result.contains(unassigned_section(found))
 
   sections = [
-    summary(found.recordings, found.tuning),
+    summary(found.sung, found.tuning),
     habits_section(found.tuning) + unstable_habits_text(found),
     examples_section(found),
-    drift_section(found),
+    drift_section(found.sung),
     rare_section(found.tuning),
     unassigned_section(found),
   ]
@@ -48,14 +49,13 @@ spec fn deserves_name(found: Tuning, cluster: Cluster, name: Assignment) -> Bool
   }
 }
 
-fn summary(recordings: [Recording], found: Tuning) -> Text {
-  chords = recordings.sum(recording => recording.chords.size)
+fn summary(sung: Performances, found: Tuning) -> Text {
   in_habits = found.habits.sum(habit => habit.members.size)
   in_rare = found.rare.sum(cluster => cluster.members.size)
   usable = in_habits + in_rare + found.unassigned.size
   clusters = found.habits.size + found.rare.size
   """
-    Read {counted(chords, "chord")} in {counted(recordings.size, "recording")}.
+    Read {counted(sung.chord_count(), "chord")} in {counted(sung.recordings.size, "recording")}.
     The evidence supports {counted(clusters, "cluster")}. A habit needs {counted(found.min_examples, "example chord")}.
     Usable intervals: {usable}. In habits: {in_habits}. In rare clusters: {in_rare}. Unassigned: {found.unassigned.size}.
     Sizes are in cents, where an octave is 1200. A spread is a standard deviation.
@@ -74,9 +74,9 @@ fn habits_section(found: Tuning) -> Text {
 fn unstable_habits_text(found: Findings) -> Text {
   var text = ""
   for at, habit in found.tuning.habits {
-    change = trend.change_in(habit.members, found.recordings) else continue
+    change = trend.change_in(habit.members, found.sung.recordings) else continue
     verb = if change.cents > 0.0 { "widens" } else { "narrows" }
-    subject = part_text(change.within, found.recordings)
+    subject = part_text(change.within, found.sung.recordings)
     text.add("Habit {at + 1} isn't stable: {subject} {verb} ")
     text.add("by about {change.cents.abs().to_fixed(0)} cents as a performance goes on.\n")
   }
@@ -107,13 +107,13 @@ fn examples_section(found: Findings) -> Text {
 
 fn example_row(found: Findings, habit: Size, is_first: Bool, example: Interval) -> List<Text> {
   title: Text = if is_first { Assignment.habit(habit).title() } else { "" }
-  [title] + interval_cells(found, example) + frequency_cells(found, example.place)
+  [title] + interval_cells(found.sung, example) + frequency_cells(found.sung, example.place)
 }
 
 // A chord as it was sung, and moved back to the pitch at which its performance began.
-fn frequency_cells(found: Findings, place: Place) -> List<Text> {
-  chord = found.chord_at(place)
-  steadied = found.drift_at(place).map(cents => frequencies_text(chord, -cents))
+fn frequency_cells(sung: Performances, place: Place) -> List<Text> {
+  chord = sung.chord_at(place)
+  steadied = sung.drift_at(place).map(cents => frequencies_text(chord, -cents))
   [frequencies_text(chord, 0), steadied else "unknown"]
 }
 
@@ -123,9 +123,9 @@ fn frequencies_text(chord: Chord, cents_up: Int) -> Text {
     .join(" ")
 }
 
-fn drift_section(found: Findings) -> Text {
+fn drift_section(sung: Performances) -> Text {
   var text = "SHARED DRIFT (cents from the opening pitch; minus is flat)\n"
-  for at, recording in found.recordings { text.add(drift_text(recording, found.drifts[at])) }
+  for at, recording in sung.recordings { text.add(drift_text(recording, sung.drifts[at])) }
   text
 }
 
@@ -234,9 +234,11 @@ fn unassigned_section(found: Findings) -> Text {
 
 fn unassigned_rows(found: Findings) -> List<List<Text>> {
   claim result.size == found.tuning.unassigned.size
-  claim every at, stray in found.tuning.unassigned { result[at] == interval_cells(found, stray) }
+  claim every at, stray in found.tuning.unassigned {
+    result[at] == interval_cells(found.sung, stray)
+  }
 
-  found.tuning.unassigned.map(interval => interval_cells(found, interval))
+  found.tuning.unassigned.map(interval => interval_cells(found.sung, interval))
 }
 
 fn interval_table(rows: [List<Text>]) -> Text {
@@ -246,16 +248,16 @@ fn interval_table(rows: [List<Text>]) -> Text {
   unicode.format_table([heading] + rows, [:left, :left, :right])
 }
 
-fn interval_cells(found: Findings, interval: Interval) -> List<Text> {
+fn interval_cells(sung: Performances, interval: Interval) -> List<Text> {
   claim result.size == 3 and result[2] == pitch.in_cents(interval.size).to_fixed(1)
 
-  [place_text(found, interval.place), interval.pair.title, cents_text(interval.size)]
+  [place_text(sung, interval.place), interval.pair.title, cents_text(interval.size)]
 }
 
 // A chord's file and line, and its label if it has one.
-fn place_text(found: Findings, place: Place) -> Text {
-  chord = found.chord_at(place)
-  line = "{found.recordings[place.recording].name}:{chord.line}"
+fn place_text(sung: Performances, place: Place) -> Text {
+  chord = sung.chord_at(place)
+  line = "{sung.recordings[place.recording].name}:{chord.line}"
   if chord.label.is_empty() { line } else { "{line} ({chord.label})" }
 }
 

@@ -66,7 +66,7 @@ test "each recording's large moves are all under its own table, and no others" {
   names = ["one", "two"]
   found = Findings.of(names.map(name => Recording.parse(name, restless_song(edit rng))), 8, 50.0)
   var lines = drift_lines(found)
-  for at, passages in found.drifts {
+  for at, passages in found.sung.drifts {
     known = passages.filter_map(it => it.drift.map(cents => (it.start + 2, cents)))
     if known.size < 2 {
       expect lines.remove(0) == "{names[at]}: unknown, since too few notes come back."
