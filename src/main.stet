@@ -1,15 +1,21 @@
 // choir-intervals [OPTIONS] FILE...
 //
-// Reads each file as one performance, and reports the intervals that the ensemble sings.
+// Reads each file as one performance, and reports the intervals that the ensemble sings. With
+// --compare, it judges rehearsals by those intervals instead.
 import cli
 import io
 import system
+import ./comparison { Comparison }
 import ./copies
+import ./feedback
 import ./findings { Findings }
 import ./listing
 import ./mixture
 import ./recording { Recording }
 import ./report
+import ./standard { Tolerance }
+
+const default_tolerance: Tolerance = 25
 
 type Files = List<cli.File> where it.size > 0
 type ExampleCount = Int where it >= 1, "has to be at least 1"
@@ -24,10 +30,16 @@ data Options {
   min_examples: ExampleCount = 8,  // a habit has to be heard in at least N chords
   max_spread: SpreadLimit = 50.0,  // anything spread more widely is scatter, and not a cluster
   list: Bool,  // print every interval and its cluster as CSV, in place of the report
-}
+  compare: List<cli.File>,  // judge this rehearsal by the other files' habits
+  tolerance: Tolerance?,  // an interval this close to its target is in tune (25 by default)
+} where tolerance is none or not compare.is_empty(), "--tolerance needs --compare"
 
 Options is cli.Cli {
-  files as "FILE", min_examples as "--min-examples N", max_spread as "--max-spread CENTS"
+  files as "FILE",
+  min_examples as "--min-examples N",
+  max_spread as "--max-spread CENTS",
+  compare as "--compare FILE",
+  tolerance as "--tolerance CENTS"
 }
 
 // A case's text is the message for the user.
@@ -63,30 +75,67 @@ fn refuse_copies(recordings: [Recording]) {
   )
 }
 
+// The old recordings are one group, and the rehearsals are another. A file may be in both.
+fn read_group(files: [cli.File]) -> List<Recording> {
+  claim if succeeds { result.size == files.size and copies.has_no_copy(result) }
+
+  refuse_repeats(files)
+  recordings = files.map(file => read_recording(file))
+  refuse_copies(recordings)
+  recordings
+}
+
+spec fn is_as_asked(shown: Comparison, options: Options) -> Bool {
+  shown.archive.tuning.min_examples == options.min_examples
+    and shown.standard.tolerance == (options.tolerance else 25)
+}
+
 fn run(options: Options) {
   // If a cell or a file can't be read, nothing is reported.
   claim before io.write_stdout(_) {
     recording.parse_frequency never failed and read_recording never failed
   }
 
-  // What's printed is the report or the list, by the director's own requirement.
+  // What's printed is the report, the list or the comparison, by the director's own requirements.
   claim before io.write_stdout(printed) {
-    (any report.write(shown) returned text {
-      printed == text.bytes and shown.tuning.min_examples == options.min_examples
-    })
-      or (any listing.write(shown) returned text {
+    if options.compare.is_empty() {
+      (any report.write(shown) returned text {
         printed == text.bytes and shown.tuning.min_examples == options.min_examples
       })
+        or (any listing.write(shown) returned text {
+          printed == text.bytes and shown.tuning.min_examples == options.min_examples
+        })
+    } else {
+      any feedback.write(shown) returned text {
+        printed == text.bytes and is_as_asked(shown, options)
+      }
+    }
   }
 
   // No file is left out.
   claim before Findings.of(given) { given.size == options.files.size }
+  claim before Comparison.of(_, given) { given.size == options.compare.size }
 
-  refuse_repeats(options.files)
-  recordings = options.files.map(file => read_recording(file))
-  refuse_copies(recordings)
+  // The habits come from the old recordings alone.
+  claim before Findings.of(given) {
+    any read_group(files) returned group {
+      identical(files, options.files[..]) and identical(group, given)
+    }
+  }
+
+  claim before Comparison.of(archive) {
+    any Findings.of returned found { identical(archive, found) }
+  }
+
+  recordings = read_group(options.files)
+  rehearsals = read_group(options.compare)
   found = Findings.of(recordings, options.min_examples, options.max_spread)
-  output = if options.list { listing.write(found) } else { report.write(found) }
+  output = if options.compare.is_empty() {
+    if options.list { listing.write(found) } else { report.write(found) }
+  } else {
+    feedback.write(Comparison.of(found, rehearsals, options.tolerance else default_tolerance))
+  }
+
   io.write_stdout(output) catch e {
     if e.reason is :closed { fail Failure.reader_left }
     fail Failure.output_lost("the output is incomplete: {e.unquoted()}")

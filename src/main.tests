@@ -52,11 +52,11 @@ const song_report = """
 
   """
 
-fn with_files(files: [(Str, [u8])], scene: fn()) {
+pub fn with_files(files: [(Str, [u8])], scene: fn()) {
   scenarios.run(main, autostart: false, files: files, scene)
 }
 
-fn refusal(message: Str) -> CommandResult {
+pub fn refusal(message: Str) -> CommandResult {
   CommandResult { exit_code: 1, stderr: "choir-intervals: {message}\n" }
 }
 
@@ -157,7 +157,7 @@ test "the first copy is named, but only if every file can be read and is named o
 }
 
 // The part of a report from a heading up to the next blank line.
-fn section(printed: Str, heading: Str) -> Text {
+pub fn section(printed: Str, heading: Str) -> Text {
   printed.split_text("\n\n").first_where(part => part.starts_with(heading)) else panic("it's there")
 }
 

@@ -71,7 +71,7 @@ fn habits_section(found: Tuning) -> Text {
   "TUNING HABITS\n{cluster_table(habit_rows(found))}"
 }
 
-fn unstable_habits_text(found: Findings) -> Text {
+pub fn unstable_habits_text(found: Findings) -> Text {
   var text = ""
   for at, habit in found.tuning.habits {
     change = trend.change_in(habit.members, found.sung.recordings) else continue
@@ -123,7 +123,7 @@ fn frequencies_text(chord: Chord, cents_up: Int) -> Text {
     .join(" ")
 }
 
-fn drift_section(sung: Performances) -> Text {
+pub fn drift_section(sung: Performances) -> Text {
   var text = "SHARED DRIFT (cents from the opening pitch; minus is flat)\n"
   for at, recording in sung.recordings { text.add(drift_text(recording, sung.drifts[at])) }
   text
@@ -241,14 +241,14 @@ fn unassigned_rows(found: Findings) -> List<List<Text>> {
   found.tuning.unassigned.map(interval => interval_cells(found.sung, interval))
 }
 
-fn interval_table(rows: [List<Text>]) -> Text {
+pub fn interval_table(rows: [List<Text>]) -> Text {
   claim any unicode.format_table(shown) returned text { result == text and has_rows(shown, rows) }
 
   heading: List<Text> = ["chord", "voices", "cents"]
   unicode.format_table([heading] + rows, [:left, :left, :right])
 }
 
-fn interval_cells(sung: Performances, interval: Interval) -> List<Text> {
+pub fn interval_cells(sung: Performances, interval: Interval) -> List<Text> {
   claim result.size == 3 and result[2] == pitch.in_cents(interval.size).to_fixed(1)
 
   [place_text(sung, interval.place), interval.pair.title, cents_text(interval.size)]
@@ -261,10 +261,10 @@ fn place_text(sung: Performances, place: Place) -> Text {
   if chord.label.is_empty() { line } else { "{line} ({chord.label})" }
 }
 
-fn cents_text(size: Millicents) -> Text { pitch.in_cents(size).to_fixed(1) }
+pub fn cents_text(size: Millicents) -> Text { pitch.in_cents(size).to_fixed(1) }
 
 fn signed(cents: Int) -> Text {
   if cents > 0 { "+{cents}" } else { "{cents}" }
 }
 
-fn counted(count: Int, noun: Str) -> Text { count.with_noun(noun, "{noun}s") }
+pub fn counted(count: Int, noun: Str) -> Text { count.with_noun(noun, "{noun}s") }

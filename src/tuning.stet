@@ -13,9 +13,15 @@ fn Cluster.of(take members: List<Interval>) -> Cluster {
   require members.size > 0
   claim result.members == old members
 
-  total = members.sum(member => member.size)
-  center = (2 * total + members.size).floor_div(2 * members.size)
+  center = average_size(members)
   Cluster { members, center }
+}
+
+pub fn average_size(sung: [Interval]) -> Millicents {
+  require sung.size > 0
+  claim 2 * (result * sung.size - sung.sum(it => it.size)).abs() <= sung.size
+
+  (2 * sung.sum(it => it.size) + sung.size).floor_div(2 * sung.size)
 }
 
 // The standard deviation of the members, in cents.

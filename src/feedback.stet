@@ -1,0 +1,69 @@
+// Writes the comparison of rehearsals with the old recordings, which replaces the report.
+import unicode
+import ./comparison { Attempt, Comparison }
+import ./intervals { Pair }
+import ./report { cents_text, counted }
+import ./standard { Target, Verdict }
+import ./tuning { Assignment }
+
+pub fn write(compared: Comparison) -> Text {
+  sections = [
+    summary(compared),
+    habits_section(compared),
+    report.drift_section(compared.rehearsals),
+    unmatched_section(compared),
+  ]
+
+  sections.filter(section => not section.is_empty()).join("\n")
+}
+
+fn summary(compared: Comparison) -> Text {
+  chords = counted(compared.rehearsals.chord_count(), "chord")
+  habits = counted(compared.archive.tuning.habits.size, "habit")
+  tolerance = counted(compared.standard.tolerance, "cent")
+  narrow = comparison.count(compared.attempts, :narrow)
+  in_tune = comparison.count(compared.attempts, :in_tune)
+  wide = comparison.count(compared.attempts, :wide)
+  unmatched = comparison.count(compared.attempts, none)
+  """
+    Compared {chords} with {habits}. In tune is within {tolerance}.
+    Usable intervals: {compared.attempts.size}. Narrow: {narrow}. In tune: {in_tune}. Wide: {wide}. Unmatched: {unmatched}.
+
+    """
+}
+
+fn habits_section(compared: Comparison) -> Text {
+  var rows = List<List<Text>>()
+  for habit in 0..compared.archive.tuning.habits.size {
+    for pair in Pair.all {
+      target = compared.standard.targets[Int(pair)][habit]
+      attempts = compared.attempts_at(target, pair)
+      if not attempts.is_empty() { rows.push(habit_row(target, pair, attempts)) }
+    }
+  }
+
+  if rows.is_empty() { return "" }
+  heading: List<Text> = ["", "voices", "target", "sung", "narrow", "in tune", "wide"]
+  "AGAINST THE HABITS\n"
+    + unicode.format_table([heading] + rows, [:left, :left, :right, :right, :right, :right, :right])
+    + report.unstable_habits_text(compared.archive)
+}
+
+// The average alone could mislead, since narrow and wide intervals cancel out in it.
+fn habit_row(target: Target, pair: Pair, attempts: [Attempt]) -> List<Text> {
+  average = tuning.average_size(attempts.map(attempt => attempt.interval))
+  cells: List<Text> = [
+    Assignment.habit(target.habit).title(),
+    pair.title,
+    cents_text(target.size),
+    cents_text(average),
+  ]
+
+  cells + Verdict.all.map(verdict => "{comparison.count(attempts, verdict)}")
+}
+
+fn unmatched_section(compared: Comparison) -> Text {
+  rows = compared.unmatched().map(interval => report.interval_cells(compared.rehearsals, interval))
+  if rows.is_empty() { return "" }
+  "UNMATCHED INTERVALS\n{report.interval_table(rows)}"
+}
