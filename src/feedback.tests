@@ -226,3 +226,59 @@ test "--tolerance needs --compare, and a whole number from 1 to 100" with scenar
     expect result.stderr.lines()[0].contains(named)
   })
 }
+
+test "--list gives each interval's verdict, to the thousandth of a cent" with scenarios {
+  edges = file_of(
+    "200,,304.182498 200,,304.182673 200,,295.523012 200,,295.522842 200,,317.649807 "
+      + "200,,317.649991 200.0,273.21, 200.0,277.98, ,200.0,267.74 200.0,,"
+  )
+
+  expected = """
+    file,line,label,voices,cents,drift,habit,target,verdict
+    edges.csv,2,,bass-top,725.925,0,habit 4,700.925,in tune
+    edges.csv,3,,bass-top,725.926,0,habit 4,700.925,wide
+    edges.csv,4,,bass-top,675.925,0,habit 4,700.925,in tune
+    edges.csv,5,,bass-top,675.924,0,habit 4,700.925,narrow
+    edges.csv,6,,bass-top,800.925,0,habit 4,700.925,wide
+    edges.csv,7,,bass-top,800.926,,,,unmatched
+    edges.csv,8,,bass-middle,540.013,,habit 3,493.700,wide
+    edges.csv,9,,bass-middle,569.978,,,,unmatched
+    edges.csv,10,,middle-top,505.000,,habit 3,493.700,in tune
+
+    """
+
+  with_files([("old.csv", file_of(old_chords)), ("edges.csv", edges)], () => {
+    expect run_command("--list --compare edges.csv old.csv") == CommandResult { stdout: expected }
+  })
+}
+
+test "--min-examples decides which clusters a rehearsal is judged against" with scenarios {
+  today = file_of("200.0,266.97,300.01 200.0,251.98,299.66 200.0,256.39,")
+  expected = """
+    file,line,label,voices,cents,drift,habit,target,verdict
+    today.csv,2,,bass-middle,500.014,,,,unmatched
+    today.csv,2,,middle-top,201.999,,,,unmatched
+    today.csv,2,,bass-top,702.013,,habit 1,700.925,in tune
+    today.csv,3,,bass-middle,399.972,,,,unmatched
+    today.csv,3,,middle-top,300.020,,,,unmatched
+    today.csv,3,,bass-top,699.992,,habit 1,700.925,in tune
+    today.csv,4,,bass-middle,430.008,,,,unmatched
+
+    """
+
+  with_files([("old.csv", file_of(old_chords)), ("today.csv", today)], () => {
+    expect run_command("--list --min-examples 13 --compare today.csv old.csv")
+      == CommandResult { stdout: expected }
+  })
+}
+
+test "a rehearsal's name and labels can't send control codes, or run as formulas" with scenarios {
+  today = "label,bass,middle,top\n=1\u{1b},200,251.98,299.66\n@a\u{1b},160,,285.09\n"
+  with_files([("old", file_of(old_chords)), ("to\u{7}day", today)], () => {
+    printed = run_command("--compare to\u{7}day old").stdout
+    listed = run_command("--list --compare to\u{7}day old").stdout
+    expect printed.contains("to\u{fffd}day:3 (@a\u{fffd})")
+    expect listed.contains("to\u{fffd}day") and listed.contains("'=1\u{fffd}")
+    expect (printed + listed).bytes.all(byte => byte >= ' ' or byte == '\n')
+  })
+}

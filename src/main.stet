@@ -29,7 +29,7 @@ data Options {
   files: Files,
   min_examples: ExampleCount = 8,  // a habit has to be heard in at least N chords
   max_spread: SpreadLimit = 50.0,  // anything spread more widely is scatter, and not a cluster
-  list: Bool,  // print every interval and its cluster as CSV, in place of the report
+  list: Bool,  // print every interval and its cluster or verdict as CSV, in place of the report
   compare: List<cli.File>,  // judge this rehearsal by the other files' habits
   tolerance: Tolerance?,  // an interval this close to its target is in tune (25 by default)
 } where tolerance is none or not compare.is_empty(), "--tolerance needs --compare"
@@ -96,7 +96,7 @@ fn run(options: Options) {
     recording.parse_frequency never failed and read_recording never failed
   }
 
-  // What's printed is the report, the list or the comparison, by the director's own requirements.
+  // What's printed is the report, the comparison or a list, by the director's own requirements.
   claim before io.write_stdout(printed) {
     if options.compare.is_empty() {
       (any report.write(shown) returned text {
@@ -106,9 +106,12 @@ fn run(options: Options) {
           printed == text.bytes and shown.tuning.min_examples == options.min_examples
         })
     } else {
-      any feedback.write(shown) returned text {
+      (any feedback.write(shown) returned text {
         printed == text.bytes and is_as_asked(shown, options)
-      }
+      })
+        or (any listing.write_comparison(shown) returned text {
+          printed == text.bytes and is_as_asked(shown, options)
+        })
     }
   }
 
@@ -133,7 +136,8 @@ fn run(options: Options) {
   output = if options.compare.is_empty() {
     if options.list { listing.write(found) } else { report.write(found) }
   } else {
-    feedback.write(Comparison.of(found, rehearsals, options.tolerance else default_tolerance))
+    compared = Comparison.of(found, rehearsals, options.tolerance else default_tolerance)
+    if options.list { listing.write_comparison(compared) } else { feedback.write(compared) }
   }
 
   io.write_stdout(output) catch e {
