@@ -1,7 +1,8 @@
 // Judges rehearsals by the habits of the old recordings.
 import ./copies
+import ./correction { Correction }
 import ./findings { Findings }
-import ./intervals { Interval, Pair }
+import ./intervals { Interval, Pair, Place }
 import ./performances { Performances }
 import ./recording { Recording }
 import ./standard { Judgment, Standard, Target, Tolerance, Verdict }
@@ -80,4 +81,19 @@ pub fn Comparison.attempts_at(self, target: Target, pair: Pair) -> List<Attempt>
 
 pub fn Comparison.unmatched(self) -> List<Interval> {
   @attempts.filter(attempt => attempt.judgment is none).map(attempt => attempt.interval)
+}
+
+pub data WrongNote { place: Place, correction: Correction }
+
+// Lists the notes to correct, in the order sung.
+pub fn Comparison.wrong_notes(self) -> List<WrongNote> {
+  var notes = List<WrongNote>()
+  for r, recording in @rehearsals.recordings {
+    for c, chord in recording.chords {
+      found = correction.find(chord, @standard) else continue
+      notes.push(WrongNote { place: Place { recording: r, chord: c }, correction: found })
+    }
+  }
+
+  notes
 }

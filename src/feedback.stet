@@ -2,6 +2,7 @@
 import unicode
 import ./comparison { Attempt, Comparison }
 import ./intervals { Pair }
+import ./pitch
 import ./report { cents_text, counted }
 import ./standard { Target, Verdict }
 import ./tuning { Assignment }
@@ -10,6 +11,7 @@ pub fn write(compared: Comparison) -> Text {
   sections = [
     summary(compared),
     habits_section(compared),
+    notes_section(compared),
     report.drift_section(compared.rehearsals),
     unmatched_section(compared),
   ]
@@ -60,6 +62,30 @@ fn habit_row(target: Target, pair: Pair, attempts: [Attempt]) -> List<Text> {
   ]
 
   cells + Verdict.all.map(verdict => "{comparison.count(attempts, verdict)}")
+}
+
+fn notes_section(compared: Comparison) -> Text {
+  notes = compared.wrong_notes()
+  if notes.is_empty() { return "" }
+
+  // There can be a note for every chord, so they're all moved in one call to the C library.
+  ratios = pitch.ratios_of(notes.map(note => -note.correction.cents()))
+  var rows: List<List<Text>> = [["chord", "voice", "cents", "sung", "should be"]]
+  for at, note in notes {
+    cents = note.correction.cents()
+    sung = compared.rehearsals.chord_at(note.place).note(note.correction.voice)
+      else panic("a voice that's named was singing")
+    rows.push([
+      report.place_text(compared.rehearsals, note.place),
+      note.correction.voice.name,
+      "{if cents > 0.0 { "+" } else { "" }}{cents.to_fixed(1)}",
+      sung.hertz.to_fixed(2),
+      (sung.hertz * ratios[at]).to_fixed(2),
+    ])
+  }
+
+  "NOTES TO CORRECT (plus is sharp)\n"
+    + unicode.format_table(rows, [:left, :left, :right, :right, :right])
 }
 
 fn unmatched_section(compared: Comparison) -> Text {

@@ -63,6 +63,12 @@ test "a whole comparison" with scenarios {
     habit 3  bass-middle   493.7  500.0       0        1     0
     habit 4  bass-top      700.9  729.0       0        3     2
 
+    NOTES TO CORRECT (plus is sharp)
+    chord             voice   cents    sung  should be
+    today.csv:2 (wo)  middle  +56.1  251.98     243.95
+    today.csv:3 (de)  middle  -43.9  214.06     219.55
+    today.csv:5       top     +38.9  307.02     300.20
+
     SHARED DRIFT (cents from the opening pitch; minus is flat)
     today.csv: unknown, since too few notes come back.
 
@@ -97,6 +103,12 @@ test "two rehearsals with unisons and crossed voices, and a tolerance of 10 cent
     habit 4  bass-middle   498.5  497.0       0        1     0
     habit 5  bass-middle   702.3  702.0       0        1     0
     habit 5  bass-top      702.3  746.0       0        0     3
+
+    NOTES TO CORRECT (plus is sharp)
+    chord    voice  cents    sung  should be
+    a.csv:3  top    +44.1  250.82     244.52
+    a.csv:4  bass   -30.4  196.56     200.05
+    b.csv:3  top    +14.2  302.44     299.96
 
     SHARED DRIFT (cents from the opening pitch; minus is flat)
     a.csv: unknown, since too few notes come back.
@@ -277,6 +289,7 @@ test "a rehearsal's name and labels can't send control codes, or run as formulas
   with_files([("old", file_of(old_chords)), ("to\u{7}day", today)], () => {
     printed = run_command("--compare to\u{7}day old").stdout
     listed = run_command("--list --compare to\u{7}day old").stdout
+    expect printed.contains("to\u{fffd}day:2 (=1\u{fffd})")
     expect printed.contains("to\u{fffd}day:3 (@a\u{fffd})")
     expect listed.contains("to\u{fffd}day") and listed.contains("'=1\u{fffd}")
     expect (printed + listed).bytes.all(byte => byte >= ' ' or byte == '\n')

@@ -35,6 +35,11 @@ pub fn in_cents(distance: Millicents) -> F64 {
 pub fn nearest_cent(distance: Millicents) -> Int { (distance + cent / 2).floor_div(cent) }
 
 // Moves a frequency up by some cents, or down if they're negative.
-pub fn transposed(hertz: Hertz, cents: Int) -> F64 {
-  hertz * Libm.exp([ln_2 * F64(cents) / cents_per_octave])[0]
+pub fn transposed(hertz: Hertz, cents: Int) -> F64 { hertz * ratios_of([F64(cents)])[0] }
+
+// What a frequency is multiplied by, to move it up by each of these numbers of cents.
+pub fn ratios_of(moves: [F64]) -> List<F64> {
+  claim result.size == moves.size
+
+  Libm.exp(moves.map(cents => ln_2 * cents / cents_per_octave))
 }

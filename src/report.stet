@@ -255,7 +255,7 @@ pub fn interval_cells(sung: Performances, interval: Interval) -> List<Text> {
 }
 
 // A chord's file and line, and its label if it has one.
-fn place_text(sung: Performances, place: Place) -> Text {
+pub fn place_text(sung: Performances, place: Place) -> Text {
   chord = sung.chord_at(place)
   line = "{sung.recordings[place.recording].name}:{chord.line}"
   if chord.label.is_empty() { line } else { "{line} ({chord.label})" }
