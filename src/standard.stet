@@ -12,8 +12,8 @@ const max_distance = 100 * cent
 // A smaller target is a unison, which can't be sung too narrow.
 const unison_limit = 50 * cent
 
-// `habit` is a position among the habits.
-pub data Target { habit: Size, size: Millicents }
+// `habit` is a position among the habits. `size` is an average of gaps, which have no sign.
+pub data Target { habit: Size, size: Millicents } where size >= 0
 
 pub table Verdict | title: Str {
   narrow          | "narrow"
