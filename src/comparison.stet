@@ -80,16 +80,40 @@ pub fn Comparison.attempts_at(self, target: Target, pair: Pair) -> List<Attempt>
 }
 
 pub fn Comparison.unmatched(self) -> List<Interval> {
+  claim result.size == count(@attempts, none)
+
   @attempts.filter(attempt => attempt.judgment is none).map(attempt => attempt.interval)
 }
 
 pub data WrongNote { place: Place, correction: Correction }
 
+spec fn is_wrong(note: WrongNote, compared: Comparison) -> Bool {
+  recording = compared.rehearsals.recordings.get(note.place.recording) else return false
+  chord = recording.chords.get(note.place.chord) else return false
+  correction.find(chord, compared.standard) == note.correction
+}
+
 // Lists the notes to correct, in the order sung.
 pub fn Comparison.wrong_notes(self) -> List<WrongNote> {
+  // Each chord's correction is listed once, and nothing else is.
+  claim every note: WrongNote {
+    result.count(it => it == note) == if is_wrong(note, self) { 1 } else { 0 }
+  }
+
   var notes = List<WrongNote>()
   for r, recording in @rehearsals.recordings {
+    // The earlier recordings are listed in full, and nothing else is yet.
+    invariant every note: WrongNote {
+      is_done = note.place.recording < r
+      notes.count(it => it == note) == if is_done and is_wrong(note, self) { 1 } else { 0 }
+    }
+
     for c, chord in recording.chords {
+      invariant every note: WrongNote {
+        is_done = (note.place.recording, note.place.chord) < (r, c)
+        notes.count(it => it == note) == if is_done and is_wrong(note, self) { 1 } else { 0 }
+      }
+
       found = correction.find(chord, @standard) else continue
       notes.push(WrongNote { place: Place { recording: r, chord: c }, correction: found })
     }

@@ -5,9 +5,18 @@ import ./intervals { Pair }
 import ./pitch
 import ./report { cents_text, counted }
 import ./standard { Target, Verdict }
-import ./tuning { Assignment }
+import ./tuning { Assignment, chords_in }
 
 pub fn write(compared: Comparison) -> Text {
+  // A row is about a habit with enough examples, and has just that pair's attempts at its target.
+  claim before habit_row(target, pair, attempts) {
+    target.habit < compared.archive.tuning.habits.size
+      and chords_in(compared.archive.tuning.habits[target.habit])
+        >= compared.archive.tuning.min_examples
+      and compared.standard.targets[Int(pair)].has(target)
+      and attempts == compared.attempts_at(target, pair)[..]
+  }
+
   sections = [
     summary(compared),
     habits_section(compared),
