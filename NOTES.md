@@ -27,8 +27,8 @@ None.
 
 ## Other rules that a user would notice
 - Columns are found by name in any case, and others are ignored, even if they share a name. Commas,
-  tabs, semicolons or bars separate cells, as they do the voices' names. With semicolons, a frequency
-  may have a decimal comma. Files are UTF-8.
+  tabs, semicolons or bars separate cells, as they do the voices' names. With semicolons, a
+  frequency may have a decimal comma. Files are UTF-8.
 - A voice is silent if its cell is empty, or has `0`, `-`, `NA`, `NaN` or `--undefined--`. Any other
   cell has to be a frequency, or the run is refused with its line, and nothing is reported. A
   negative number, or one that's too small or too large to read, such as `1e-400` or `1e999`, "isn't
@@ -52,8 +52,8 @@ None.
   needs 8, unless `--min-examples` says otherwise.
 - `--min-examples` doesn't change the clusters. One with too few examples keeps its intervals, is
   shown as "rare" under its own heading, and has no chords for rehearsal.
-- `--max-spread` has to be at least 5. It's compared with the fitted curve's spread, which can differ
-  a little from the printed spread of the cluster's own intervals.
+- `--max-spread` has to be at least 5. It's compared with the fitted curve's spread, which can
+  differ a little from the printed spread of the cluster's own intervals.
 - A habit is marked as not stable if it widens or narrows by at least 10 cents during performances,
   with under one chance in 1,000 of that being luck. That takes at least 14 chords. The chance is
   for each habit, and supposes that one chord's error doesn't carry over to the next. A change
@@ -71,15 +71,10 @@ None.
   chords in which every interval is a habit, and then the closest.
 - Control characters in a label or a file's name are replaced, and `--list` marks any cell that a
   spreadsheet could run as a formula.
-- A habit's target for a pair of voices is that pair's own average, if the pair sang it at least
-  `--min-examples` times. Otherwise it's the habit's size.
-- A rehearsal's interval is matched to its pair's nearest target, the lower in a tie. It's unmatched
-  if none is within 100 cents, or if a rare cluster's size is strictly nearer. Otherwise it's in tune
-  within the tolerance, and narrow or wide beyond. Below a target of under 50 cents, it's always in
-  tune. Sizes are compared in thousandths of a cent, and "within" includes the limit.
-- A voice is named if its chord's three intervals are matched, only the one without it is in tune,
-  and its own two agree that it's sharp, or that it's flat. A voice at the same pitch says neither.
-  Its error is the average of their distances from their targets, and is only rounded for printing.
+- A rehearsal's sizes are compared in thousandths of a cent, and "within" includes the limit. A rare
+  cluster has to be strictly nearer than the target to make an interval unmatched.
+- A voice at the same pitch as another is neither sharp nor flat of it, and so isn't named. A named
+  voice's error is only rounded for printing.
 - A comparison leaves out any section that has no rows. The "isn't stable" lines of all the habits
   follow the table of habits, so they're left out with it if nothing was matched.
 - A comparison counts chords as the report does, with solos and silent rows. Its notes and intervals

@@ -2,7 +2,7 @@
 
 Finds the intervals that a three-voice ensemble actually sings, without forcing them onto piano
 notes, and keeps them apart from the drift of a whole performance. It prints each tuning habit, its
-spread, and example chords for rehearsal.
+spread, and example chords for rehearsal. It can also compare a rehearsal with those habits.
 
 ## Running it
 It needs Linux with the GNU C library, whose `log2`, `exp` and `erfc` it calls, and a C compiler to
@@ -12,12 +12,15 @@ build. Keep the folder out/ together, since the C code is beside the command.
     out/choir-intervals examples/song.csv
     out/choir-intervals --min-examples 20 examples/song.csv
     out/choir-intervals --list examples/song.csv
+    out/choir-intervals --compare examples/today.csv examples/song.csv
 
 | Option | Meaning |
 |-|-|
 | `--min-examples N` | A habit has to be heard in at least N chords. It's 8 by default. |
 | `--max-spread CENTS` | Anything spread more widely is scatter, and not a cluster. It's 50 by default. |
 | `--list` | Prints every interval and its cluster as CSV, in place of the report. |
+| `--compare FILE` | Judges a rehearsal by the other files' habits, in place of the report. It can be repeated. |
+| `--tolerance CENTS` | With `--compare`, this close to a target is in tune. It's a whole number from 1 to 100, and 25 by default. |
 
 Give it one file for each performance. Each has its own drift, and their intervals are pooled. A file
 is a table with one row for each chord, in the order sung, and frequencies in hertz. Leave a silent
@@ -69,6 +72,52 @@ made up, a choir with steps of 171 cents drops by 120. Its notes fit a rise of a
 It exits with 1 for a file that it can't use, 2 for a wrong command line, and 3 if output was lost.
 A file of 300,000 chords takes a few seconds.
 
+## Comparing a rehearsal
+With `--compare`, the habits come from the old recordings alone, with the usual options. Rehearsals
+are read after them, and refused for the same reasons. Repeats and copies are looked for within each
+group only, so you can score an old recording too. This is the made-up examples/today.csv, compared
+with examples/song.csv:
+
+    Compared 6 chords with 5 habits. In tune is within 25 cents.
+    Usable intervals: 16. Narrow: 2. In tune: 6. Wide: 7. Unmatched: 1.
+
+    AGAINST THE HABITS
+             voices       target   sung  narrow  in tune  wide
+    habit 1  middle-top    204.1  242.0       0        0     1
+    habit 2  bass-middle   352.0  362.0       1        1     2
+    habit 2  middle-top    348.3  363.8       1        1     2
+    habit 3  bass-middle   497.5  500.0       0        1     0
+    habit 4  bass-top      701.5  729.0       0        3     2
+
+    NOTES TO CORRECT (plus is sharp)
+    chord                      voice   cents    sung  should be
+    examples/today.csv:2 (wo)  middle  +48.1  251.98     245.07
+    examples/today.csv:3 (de)  middle  -51.8  214.06     220.57
+    examples/today.csv:5       top     +39.2  307.02     300.15
+
+    SHARED DRIFT (cents from the opening pitch; minus is flat)
+    examples/today.csv: unknown, since too few notes come back.
+
+    UNMATCHED INTERVALS
+    chord                      voices     cents
+    examples/today.csv:6 (li)  bass-top  1000.0
+
+- **A target** is the pair of voices' own average for a habit, if they sang it at least
+  `--min-examples` times in the old recordings. Otherwise it's the habit's size.
+- **A verdict** is against the pair's nearest target, and the lower in a tie. An interval is
+  unmatched if no target is within 100 cents, or if a rare cluster is nearer. Otherwise it's in tune
+  within the tolerance, and narrow or wide beyond it. A target under 50 cents is a unison, so
+  anything smaller is in tune. Read the counts as well as `sung`, since thirds of 300 and 400
+  average 350.
+- **A note to correct** is in a chord whose three intervals are matched, with just one in tune. The
+  voice outside that pair is named if both of its intervals make it sharp, or both flat. Its error
+  is their average, and "should be" takes that out, at the rehearsal's own pitch.
+
+Habits have the same numbers as in the report, and its "isn't stable" lines follow their table. A
+section with no rows is left out. With `--list`, it prints only the rehearsals' intervals, with
+`habit,target,verdict` in place of `cluster`. It exits with 0 however badly the choir sang, and a
+rehearsal of 300,000 chords takes a few seconds.
+
 ## How it works
 - **Intervals** are the gaps between voices in the same chord, so shared drift cancels out of them.
 - **Clusters** are the peaks of a mixture of bell curves over an even background. The Bayesian
@@ -80,6 +129,9 @@ A file of 300,000 chords takes a few seconds.
   new notes, the drift is unknown until the choir comes back to notes that it knows.
 
 ## Where it can be wrong
+**A comparison doesn't know the score,** so a note that's nearer another habit is judged against
+that one. A third that's sung as a good fourth is in tune.
+
 **Put a change of key in a new file.** A jump that lands within about 70 cents of another note of
 the scale can be taken for a move to that note. The drift is then off by that step. In a scale of
 semitones, any jump past 50 cents is like that. Hundreds of loosely sung chords after a jump can
@@ -125,7 +177,7 @@ These are proved, for any run that finishes, starting from the pitches that were
 - A habit's examples are one to three of its own intervals, each from a different chord.
 - Given the drifts, every move of more than 30 cents is found, once and in order, and no other is.
 
-These are proved of what's printed:
+These are proved of what's printed without `--compare`:
 - It's the report or the list, and is worked out with the director's own `--min-examples`.
 - The list has one row for each usable interval, with its own size and cluster, and no other rows.
 - The report has a row for each habit, each rare cluster and each unassigned interval. A cluster's
@@ -137,13 +189,31 @@ Those proofs stop where the cells are handed to Stet's libraries, which write th
 the columns and quote the CSV. The report's summary, that its rehearsal rows and large moves are
 printed and what they say, and the other cells, such as files, lines and voices, are only tested.
 
+These are proved of a comparison, starting from the pitches that were read:
+- Its habits and targets come from the old recordings alone, by the director's own `--min-examples`.
+  No interval is judged against a cluster with too few examples.
+- Every usable interval of a rehearsal is counted exactly once, as narrow, in tune, wide or
+  unmatched.
+- Targets and verdicts follow the rules above, with her own tolerance. An interval that's just on
+  one of its pair's targets is always in tune.
+- A voice is named just when the rule above says so, and only once. Taking its error out always
+  brings its two intervals nearer their targets in total.
+- Moving all of a chord's pitches by the same amount changes no verdict, nor which voice is named.
+  Each pitch is first rounded to a thousandth of a cent, so the same chord in other frequencies can
+  still fall on the other side of a limit, if it's that close to one.
+- The list has one row for each usable interval, with its own size, habit, target and verdict.
+
+The comparison's printed totals and tables, including `sung`, the printed error and "should be", and
+the order of their rows, are only tested. src/feedback.tests has whole comparisons, and
+test/comparison.py checks 150 random ones, and one of 300,000 chords, against a plain model.
+
 These are proved of reading:
 - A number is read as it was written, and only a zero is taken for silence.
 - A number is taken as a frequency just when it's from 20 to 5,000.
 - Each row that was read becomes one chord, with the same frequencies.
 - There are as many recordings as files.
-- No recording that's analyzed is a copy of another, and only a real copy is refused as one. The
-  names in that refusal are only tested.
+- No old recording that's analyzed is a copy of another, nor is a rehearsal of another rehearsal,
+  and only a real copy is refused as one. The names in that refusal are only tested.
 - If a frequency or a file is refused, nothing is reported.
 
 Splitting a file into rows and cells, finding each voice's column, decimal commas, the other marks
