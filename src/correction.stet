@@ -11,6 +11,13 @@ pub data Correction { voice: Voice, total_error: Millicents }
 pub fn Correction.cents(self) -> F64 { pitch.in_cents(@total_error) / 2.0 }
 
 fn judgment_on(chord: Chord, pair: Pair, taught: Standard) -> Judgment? {
+  // It's the judgment that the same interval has in the totals and the list.
+  claim if gap(chord, pair) is some(size) {
+    result == taught.judge(pair, size)
+  } else {
+    result is none
+  }
+
   taught.judge(pair, try gap(chord, pair))
 }
 
