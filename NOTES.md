@@ -1,7 +1,9 @@
 # Notes
 
 ## Open questions about the spec
-None.
+1. Should a piece that's a copy of another piece, or of a file, be refused? For now it is, even
+   within one file, by rule 8 and since the cut files would be. So marking pieces can get a file
+   refused that was read before, which is the one exception to rule 15.
 
 ## Rules that must always hold
 1. Every usable interval is in exactly one cluster, or is listed as unassigned.
@@ -24,6 +26,8 @@ None.
     unmatched.
 13. Moving all of a rehearsal chord's pitches by the same amount changes no verdict, nor which voice
     is named.
+14. A piece's drift depends on its own rows alone.
+15. Marking pieces changes no interval, cluster or verdict.
 
 ## Other rules that a user would notice
 - Columns are found by name in any case, and others are ignored, even if they share a name. Commas,
@@ -38,8 +42,15 @@ None.
   it does between two ditto marks. Then the run is refused with its line.
 - A file that's named twice is refused, since its examples would count twice. That, or a file that
   can't be read, is reported before any copy. Of several copies, the first on the command line that
-  repeats an earlier file is named. A file with no usable interval is never a copy. All of that is
-  done for the old recordings first, and then for the rehearsals among themselves.
+  repeats an earlier file is named. Whole files are compared first, however they're marked, and then
+  pieces, which the refusal names as SHARED DRIFT does. A file or a piece with no usable interval is
+  never a copy. All of that is done for the old recordings first, and then for the rehearsals among
+  themselves.
+- A file's first row of chords starts its first piece, even with no name. A later row starts one if
+  its `piece` cell is neither empty nor the current piece's name, even if nobody sings in it or the
+  name was used before. Case counts in a name, and spaces around it don't, even non-breaking ones.
+- Each piece is a recording of its own, in a rehearsal too. If a file has several, SHARED DRIFT and
+  "isn't stable" call one `tape.csv from line 34 (Lile)`, with no brackets if it has no name.
 - An interval is usable if both of its voices were measured, so a chord with one silent voice still
   gives one.
 - A gap has no sign, so crossed voices count like uncrossed ones, and a unison's size is the average
@@ -69,8 +80,8 @@ None.
 - A move that's split between two passages needs no warning, if neither part is over 30 cents.
 - A habit has up to three example chords. Those within one spread of its size come first, then whole
   chords in which every interval is a habit, and then the closest.
-- Control characters in a label or a file's name are replaced, and `--list` marks any cell that a
-  spreadsheet could run as a formula.
+- Control characters in a label, or in a file's or a piece's name, are replaced, and `--list` marks
+  any cell that a spreadsheet could run as a formula.
 - A rehearsal's sizes are compared in thousandths of a cent, and "within" includes the limit. A rare
   cluster has to be strictly nearer than the target to make an interval unmatched.
 - A voice at the same pitch as another is neither sharp nor flat of it, and so isn't named. A named
