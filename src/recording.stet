@@ -1,5 +1,6 @@
-// Reads one performance from a table that has a row for each chord, and a column for each voice.
+// Reads a recording from a table that has a row for each chord, and a column for each voice.
 import csv
+import unicode
 import ./pitch { Hertz, Pitch }
 
 pub type Voice = bass | middle | top
@@ -7,9 +8,11 @@ pub type Voice = bass | middle | top
 pub data Note { hertz: Hertz, pitch: Pitch }
 
 // `notes` is in the order of Voice, and has none for a voice that was silent or wasn't measured.
-pub data Chord { line: Size, label: Text, notes: [Note?; 3] }
+// `piece` is the name in the chord's own row, which is often empty.
+pub data Chord { line: Size, label: Text, piece: Text = "", notes: [Note?; 3] }
 
-pub data Recording { name: Text, chords: List<Chord> }
+// A whole file, or with `is_piece`, one of its several pieces. `name` is the file's either way.
+pub data Recording { name: Text, chords: List<Chord>, is_piece: Bool = false }
 
 pub fn Chord.note(self, voice: Voice) -> Note? {
   // No voice is given another's note.
@@ -48,7 +51,7 @@ pub fn Recording.parse(name: Str, text: Str) -> Recording {
   Recording { name, chords: with_pitches(rows) }
 }
 
-type Row { line: Size, label: Text, frequencies: [Hertz?; 3] }
+type Row { line: Size, label: Text, piece: Text, frequencies: [Hertz?; 3] }
 
 fn read_rows(text: Str) -> List<Row> {
   separator = separator_of(text)
@@ -76,7 +79,8 @@ fn read_rows(text: Str) -> List<Row> {
     }
 
     label: Str = if columns.label is some(at) { reader.row[at].trim() } else { "" }
-    rows.push(Row { line: reader.line, label, frequencies })
+    piece: Str = if columns.piece is some(at) { unicode.trim(reader.row[at]) } else { "" }
+    rows.push(Row { line: reader.line, label, piece, frequencies })
   }
 
   rows
@@ -99,14 +103,16 @@ fn separator_of(text: Str) -> csv.Separator {
 fn column_name(cell: Str) -> Text { cell.trim().lower_ascii() }
 
 // The positions of the columns that are read. `voices` is in the order of Voice.
-type Columns { count: Size, voices: List<Size>, label: Size? }
+type Columns { count: Size, voices: List<Size>, label: Size?, piece: Size? }
 
 fn Columns.of(heading: [Text], line: Size) -> Columns {
   voices = Voice.all.map(voice => {
     find_column(heading, voice.name, line) else fail ReadError.missing_column(voice)
   })
 
-  Columns { count: heading.size, voices, label: find_column(heading, "label", line) }
+  label = find_column(heading, "label", line)
+  piece = find_column(heading, "piece", line)
+  Columns { count: heading.size, voices, label, piece }
 }
 
 // Only a column that's read has to have a name of its own.
@@ -178,6 +184,7 @@ fn parse_number(text: Str) -> Hertz? {
 spec fn is_chord_of(chord: Chord, row: Row) -> Bool {
   chord.line == row.line
     and chord.label == row.label
+    and chord.piece == row.piece
     and every voice in 0..3 { identical(chord.notes[voice]?.hertz, row.frequencies[voice]) }
 }
 
@@ -197,7 +204,7 @@ fn with_pitches(rows: [Row]) -> List<Chord> {
       used += 1
     }
 
-    chords.push(Chord { line: row.line, label: row.label, notes })
+    chords.push(Chord { line: row.line, label: row.label, piece: row.piece, notes })
   }
 
   chords

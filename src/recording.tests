@@ -25,6 +25,12 @@ test "columns are found by name, and others are ignored" {
     == [[200.5, 250.0, 300.0]]
 }
 
+test "the piece column is found as the label's is, and has to be the only one" {
+  song = Recording.parse("song", "bass;middle; PIECE ;top\n200;; Lile\u{a0};300\n200;;  ;300\n")
+  expect song.chords.map(chord => chord.piece) == ["Lile", ""]
+  expect refusal_of("piece,bass,middle,top,Piece\n") == refusal_of("label,bass,middle,top,Label\n")
+}
+
 test "tabs separate cells too, and so do semicolons, which allow a decimal comma" {
   expect frequencies_in("bass\tmiddle\ttop\n200.5\t250\t300\n") == [[200.5, 250.0, 300.0]]
   expect frequencies_in("bass;middle;top\n200,5;250.5;300\n") == [[200.5, 250.5, 300.0]]
