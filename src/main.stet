@@ -1,7 +1,7 @@
 // choir-intervals [OPTIONS] FILE...
 //
-// Reads each file as one performance, and reports the intervals that the ensemble sings. With
-// --compare, it judges rehearsals by those intervals instead.
+// Reads each file, or each of its pieces, as one performance, and reports the intervals that the
+// ensemble sings. With --compare, it judges rehearsals by those intervals instead.
 import cli
 import io
 import system
@@ -11,6 +11,7 @@ import ./feedback
 import ./findings { Findings }
 import ./listing
 import ./mixture
+import ./pieces
 import ./recording { Recording }
 import ./report
 import ./standard { Tolerance }
@@ -24,7 +25,8 @@ type ExampleCount = Int where it >= 1, "has to be at least 1"
 type SpreadLimit = F64 where it >= mixture.min_spread, "has to be at least 5"
 
 // Finds the intervals that a three-voice ensemble sings. Each FILE is one performance: a CSV table
-// with a row for each chord, and frequencies in hertz in columns named bass, middle and top.
+// with a row for each chord, and frequencies in hertz in columns named bass, middle and top. If
+// it holds several, a new name in an optional column named piece starts each one.
 data Options {
   files: Files,
   min_examples: ExampleCount = 8,  // a habit has to be heard in at least N chords
@@ -70,17 +72,25 @@ fn refuse_copies(recordings: [Recording]) {
   claim succeeds == copies.has_no_copy(recordings)
 
   found = copies.find_first(recordings) else return
-  fail Failure.bad_input(
-    "{recordings[found.later].name} has the same frequencies as {recordings[found.earlier].name}"
-  )
+  later = recordings[found.later].title()
+  earlier = recordings[found.earlier].title()
+  fail Failure.bad_input("{later} has the same frequencies as {earlier}")
 }
 
 // The old recordings are one group, and the rehearsals are another. A file may be in both.
 fn read_group(files: [cli.File]) -> List<Recording> {
-  claim if succeeds { result.size == files.size and copies.has_no_copy(result) }
+  claim if succeeds { copies.has_no_copy(result) }
+
+  // No file is left out, and none is a copy of another, however the two are marked.
+  claim before pieces.cut_all(whole) { whole.size == files.size and copies.has_no_copy(whole) }
+  claim if succeeds {
+    any pieces.cut_all returned cut { identical(result, cut) }
+  }
 
   refuse_repeats(files)
-  recordings = files.map(file => read_recording(file))
+  whole_files = files.map(file => read_recording(file))
+  refuse_copies(whole_files)
+  recordings = pieces.cut_all(whole_files)
   refuse_copies(recordings)
   recordings
 }
@@ -115,9 +125,12 @@ fn run(options: Options) {
     }
   }
 
-  // No file is left out.
-  claim before Findings.of(given) { given.size == options.files.size }
-  claim before Comparison.of(_, given) { given.size == options.compare.size }
+  // No rehearsal is left out.
+  claim before Comparison.of(_, given) {
+    any read_group(files) returned group {
+      identical(files, options.compare[..]) and identical(group, given)
+    }
+  }
 
   // The habits come from the old recordings alone.
   claim before Findings.of(given) {

@@ -1,8 +1,14 @@
 // Cuts a file that holds several songs into pieces, each of which is a performance of its own.
 import ./recording { Chord, Recording }
 
+pub fn cut_all(take files: List<Recording>) -> List<Recording> {
+  var pieces = List<Recording>()
+  for file in take files { pieces.append(cut(file)) }
+  pieces
+}
+
 // Returns the pieces in the order sung, or just the file if it doesn't have several.
-pub fn cut(take file: Recording) -> List<Recording> {
+fn cut(take file: Recording) -> List<Recording> {
   var pieces = List<Recording>(), start = 0
   for at, chord in file.chords {
     if chord.piece.is_empty() or chord.piece == file.chords[start].piece { continue }

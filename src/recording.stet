@@ -14,6 +14,15 @@ pub data Chord { line: Size, label: Text, piece: Text = "", notes: [Note?; 3] }
 // A whole file, or with `is_piece`, one of its several pieces. `name` is the file's either way.
 pub data Recording { name: Text, chords: List<Chord>, is_piece: Bool = false }
 
+// What tells a recording from the others. It isn't yet safe to print.
+pub fn Recording.title(self) -> Text {
+  if not @is_piece { return @name }
+
+  first = @chords[0]
+  place = "{@name} from line {first.line}"
+  if first.piece.is_empty() { place } else { "{place} ({first.piece})" }
+}
+
 pub fn Chord.note(self, voice: Voice) -> Note? {
   // No voice is given another's note.
   claim if voice == :bass { identical(result, @notes[0]) }

@@ -87,7 +87,7 @@ pub fn unstable_habits_text(found: Findings) -> Text {
 fn part_text(within: trend.Part, recordings: [Recording]) -> Text {
   pair = within.pair else return "it"
   at = within.recording else return pair.title
-  "{pair.title} in {printf.replace_control_chars(recordings[at].name)}"
+  "{pair.title} in {printf.replace_control_chars(recordings[at].title())}"
 }
 
 fn examples_section(found: Findings) -> Text {
@@ -130,7 +130,7 @@ pub fn drift_section(sung: Performances) -> Text {
 }
 
 fn drift_text(recording: Recording, passages: [Passage]) -> Text {
-  name = printf.replace_control_chars(recording.name)
+  name = printf.replace_control_chars(recording.title())
   known = passages.filter_map(passage => {
     passage.drift.map(cents => (recording.chords[passage.start].line, cents))
   })
