@@ -80,6 +80,9 @@ fn refuse_copies(recordings: [Recording]) {
 // The old recordings are one group, and the rehearsals are another. A file may be in both.
 fn read_group(files: [cli.File]) -> List<Recording> {
   claim if succeeds { copies.has_no_copy(result) }
+  claim if succeeds {
+    recording.parse_frequency never failed and read_recording never failed
+  }
 
   // No file is left out, and none is a copy of another, however the two are marked.
   claim before pieces.cut_all(whole) { whole.size == files.size and copies.has_no_copy(whole) }

@@ -12,6 +12,14 @@ pub type Performances {
 pub fn Performances.of(take recordings: List<Recording>) -> Performances {
   claim identical(result.recordings, old recordings)
 
+  // Each drift is worked out from that recording's chords, and from nothing else.
+  claim result.drifts.size == result.recordings.size
+  claim every at in 0..result.recordings.size {
+    any drift.track(chords) returned passages {
+      identical(chords, result.recordings[at].chords[..]) and identical(passages, result.drifts[at])
+    }
+  }
+
   drifts = recordings.map(it => drift.track(it.chords))
   Performances { recordings, drifts }
 }
