@@ -9,6 +9,8 @@ spec fn goes_on(chord: Chord, piece: Recording) -> Bool {
 }
 
 pub fn cut_all(take files: List<Recording>) -> List<Recording> {
+  claim identical(result, (old files).flat_map(file => cut(file)))
+
   // Marks never lose, repeat, alter or reorder a chord.
   claim identical(chords_of(result), chords_of(old files))
 
