@@ -46,11 +46,7 @@
   pieces, which the refusal names as SHARED DRIFT does. A file or a piece with no usable interval is
   never a copy. All of that is done for the old recordings first, and then for the rehearsals among
   themselves.
-- A file's first row of chords starts its first piece, even with no name. A later row starts one if
-  its `piece` cell is neither empty nor the current piece's name, even if nobody sings in it or the
-  name was used before. Case counts in a name, and spaces around it don't, even non-breaking ones.
-- Each piece is a recording of its own, in a rehearsal too. If a file has several, SHARED DRIFT and
-  "isn't stable" call one `tape.csv from line 34 (Lile)`, with no brackets if it has no name.
+- Spaces around a piece's name don't count, even non-breaking ones.
 - An interval is usable if both of its voices were measured, so a chord with one silent voice still
   gives one.
 - A gap has no sign, so crossed voices count like uncrossed ones, and a unison's size is the average

@@ -22,10 +22,11 @@ build. Keep the folder out/ together, since the C code is beside the command.
 | `--compare FILE` | Judges a rehearsal by the other files' habits, in place of the report. It can be repeated. |
 | `--tolerance CENTS` | With `--compare`, this close to a target is in tune. It's a whole number from 1 to 100, and 25 by default. |
 
-Give it one file for each performance. Each has its own drift, and their intervals are pooled. A file
-is a table with one row for each chord, in the order sung, and frequencies in hertz. Leave a silent
-voice's cell empty. A frequency below 20 or above 5,000 hertz is refused, even in a solo. The `label`
-column is optional, and can hold a time, a bar or a syllable.
+Give it one file for each performance, or mark the pieces in a file that has several (see below).
+Each has its own drift, and their intervals are pooled. A file is a table with one row for each
+chord, in the order sung, and frequencies in hertz. Leave a silent voice's cell empty. A frequency
+below 20 or above 5,000 hertz is refused, even in a solo. The `label` column is optional, and can
+hold a time, a bar or a syllable.
 
     label,bass,middle,top
     0:00,135.86,180.78,204.86
@@ -34,7 +35,7 @@ column is optional, and can hold a time, a bar or a syllable.
 
 A copy of a file is refused, since its examples would count twice. That's a file with the same
 frequencies and silences as another, in the same voices and the same order. `200` equals `200.0`,
-and labels, the table's layout and rows in which nobody sings make no difference.
+and labels, pieces, the table's layout and rows in which nobody sings make no difference.
 
 examples/song.csv is made up, and isn't a real ensemble's. This is part of its report. Sizes are in
 cents, so the piano's thirds are 300 and 400, and habit 2 is midway between them.
@@ -71,6 +72,39 @@ made up, a choir with steps of 171 cents drops by 120. Its notes fit a rise of a
 
 It exits with 1 for a file that it can't use, 2 for a wrong command line, and 3 if output was lost.
 A file of 300,000 chords takes a few seconds.
+
+## Several songs in one file, or a change of key
+Add a `piece` column, and write a name where each song starts, either once or on every row. This
+file has two pieces, from lines 2 and 5:
+
+    piece,bass,middle,top
+    Lile,120.03,147.31,179.62
+    ,132.65,161.90,198.40
+    ,146.60,194.57,218.92
+    Odoia,141.01,172.78,211.28
+    Odoia,155.94,191.13,233.94
+
+The first row of chords starts the first piece, which needs no name. A later row starts a new one if
+its cell is neither empty nor the current piece's name, even if nobody sings in it, or the name was
+used before. Spaces around a name don't count, but case does.
+
+Each piece is a performance of its own, just as if you'd cut the file there, and counts as a
+recording. It has its own opening, drift and large moves, and "isn't stable" follows it from its own
+start to its own end. So a piece that's a copy of another piece, or of a file with one song, is
+refused too. Otherwise marks change no interval, cluster or verdict. A rehearsal can have pieces.
+
+**Mark a change of key as a new piece.** examples/key_change_marked.csv is the song above that drops
+by 120 cents, with `lower key` written on line 34. The false rise is gone:
+
+    examples/key_change_marked.csv from line 2: 0 by line 26. Known in 4 of 4 passages.
+      from line  2  10  18  26
+      drift      0  -1   0   0
+    examples/key_change_marked.csv from line 34 (lower key): -2 by line 50. Known in 3 of 4 passages. Unknown from line 58 on.
+      from line  34  42  50
+      drift       0   0  -2
+
+The "isn't stable" lines name a piece in the same way. Chords, lists and messages about a cell give
+the file's own name and line, and a file with just one piece is shown as if it had no marks.
 
 ## Comparing a rehearsal
 With `--compare`, the habits come from the old recordings alone, with the usual options. Rehearsals
@@ -132,11 +166,11 @@ rehearsal of 300,000 chords takes a few seconds.
 **A comparison doesn't know the score,** so a note that's nearer another habit is judged against
 that one. A third that's sung as a good fourth is in tune.
 
-**Put a change of key in a new file.** A jump that lands within about 70 cents of another note of
-the scale can be taken for a move to that note. The drift is then off by that step. In a scale of
-semitones, any jump past 50 cents is like that. Hundreds of loosely sung chords after a jump can
-also be matched wrongly. So can a slide of more than about 6 cents a chord. The habits aren't
-affected by any of these.
+**A change of key has to be marked as a new piece.** Otherwise a jump that lands within about 70
+cents of another note of the scale can be taken for a move to that note. The drift is then off by
+that step. In a scale of semitones, any jump past 50 cents is like that. Hundreds of loosely sung
+chords after a jump can also be matched wrongly. So can a slide of more than about 6 cents a chord.
+The habits aren't affected by any of these.
 
 **A jump of nearly a whole step still gets no warning,** since it moves the drift by 30 cents or
 less. A jump in the middle of a passage may get none either, if it's split into two small moves. Of
@@ -163,7 +197,9 @@ stable. An interval that changes at one stroke, or goes away and comes back, sho
 one wide one, with no mark. A long slide can be cut into two or three habits.
 
 **Only a whole, exact copy is found.** An excerpt, or a file that differs in even one frequency, is
-taken for another performance, and its examples count again.
+taken for another performance, and its examples count again. Files are compared with files, and
+pieces with pieces, so a song that's on a tape and in another file is only found if it's one whole
+piece in both.
 
 Each row counts as fresh evidence, so don't give it every frame of a held chord. Measurements in
 steps much coarser than 10 cents can show up as clusters of their own.
@@ -211,13 +247,19 @@ These are proved of reading:
 - A number is read as it was written, and only a zero is taken for silence.
 - A number is taken as a frequency just when it's from 20 to 5,000.
 - Each row that was read becomes one chord, with the same frequencies.
-- There are as many recordings as files.
-- No old recording that's analyzed is a copy of another, nor is a rehearsal of another rehearsal,
-  and only a real copy is refused as one. The names in that refusal are only tested.
+- As many files are read as were named, and what's analyzed is just their pieces, in order.
+- A row starts a piece just when the rule above says so. Cutting a file into pieces loses, repeats,
+  alters and reorders no chord, so marks change no interval.
+- Each piece's drift is worked out from its own chords alone.
+- No old file is a copy of another file, nor a piece of another piece, if they're analyzed. The same
+  goes for rehearsals. Only a real copy is refused as one. The names in that refusal are only tested.
 - If a frequency or a file is refused, nothing is reported.
 
-Splitting a file into rows and cells, finding each voice's column, decimal commas, the other marks
-of silence, turning hertz into pitches, and which two voices make each pair are only tested.
+Splitting a file into rows and cells, finding each column, the spaces around a piece's name, decimal
+commas, the other marks of silence, turning hertz into pitches, and which two voices make each pair
+are only tested. So are how a piece is named in print, and that marks change no cluster or verdict:
+test/pieces.py compares 30 random tapes, and one of 300,000 chords, with the same tapes cut into
+files, and with no marks.
 
 The statistics are only tested, on made-up singing whose true tuning is known, and not on real
 recordings. That's how many clusters there are and which interval goes in which, the spreads, the

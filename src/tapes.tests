@@ -18,6 +18,21 @@ test "a piece is called by its first line and its name, which is made safe" with
   })
 }
 
+const marked_key_change: Str = embed "../examples/key_change_marked.csv"
+
+test "marking the example's change of key takes away its false rise" with scenarios {
+  with_files([("s", marked_key_change)], () => {
+    expect section(run_command("s").stdout, "SHARED DRIFT").lines()[1..] == [
+      "s from line 2: 0 by line 26. Known in 4 of 4 passages.",
+      "  from line  2  10  18  26",
+      "  drift      0  -1   0   0",
+      "s from line 34 (lower key): -2 by line 50. Known in 3 of 4 passages. Unknown from line 58 on.",
+      "  from line  34  42  50",
+      "  drift       0   0  -2",
+    ]
+  })
+}
+
 test "a bad cell in a piece is refused with its file's own name and line" with scenarios {
   tape =
     file_of("piece,bass,middle,top;Lile,120,147,180;,132,162,198;Odoia,140,171,210;,155,19o,232")
