@@ -241,7 +241,8 @@ These are proved of a comparison, starting from the pitches that were read:
 
 The comparison's printed totals and tables, including `sung`, the printed error and "should be", and
 the order of their rows, are only tested. src/feedback.tests has whole comparisons, and
-test/comparison.py checks 150 random ones, and one of 300,000 chords, against a plain model.
+test/comparison.py checks 150 random ones against a plain model. slow/long_comparison.sh, which is
+run by hand, does that for one of 300,000 chords.
 
 These are proved of reading:
 - A number is read as it was written, and only a zero is taken for silence.

@@ -10,6 +10,7 @@ import os
 import random
 import re
 import subprocess
+import sys
 
 VOICES = ["bass", "middle", "top"]
 PAIRS = {"bass-middle": (0, 1), "middle-top": (1, 2), "bass-top": (0, 2)}
@@ -199,6 +200,11 @@ print(seen)
 assert all(seen[it] > 100 for it in [*VERDICTS, "unmatched", *VOICES])
 
 write_recording("old.csv", 2000, 3, rng)
-seen = check(["old.csv"], {"long.csv": write_recording("long.csv", 300_000, 50, rng)}, 8, 25)
-print(seen)
-assert sum(seen[voice] for voice in VOICES) > 50_000
+long = write_recording("long.csv", 300_000, 50, rng)
+assert run("--compare", "long.csv", "old.csv").startswith("Compared 300,000 chords with ")
+
+# The model needs about a minute for this one, so it's left to slow/long_comparison.sh.
+if "--model-longest" in sys.argv:
+    seen = check(["old.csv"], {"long.csv": long}, 8, 25)
+    print(seen)
+    assert sum(seen[voice] for voice in VOICES) > 50_000
