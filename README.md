@@ -205,66 +205,58 @@ Each row counts as fresh evidence, so don't give it every frame of a held chord.
 steps much coarser than 10 cents can show up as clusters of their own.
 
 ## What's proved, and what's tested
-These are proved, for any run that finishes, starting from the pitches that were read:
+The proofs are about counting and applying the rules, and hold for any run that finishes. They don't
+show that the habits or the drift are the true ones. Three jobs are only tested:
+- **Reading the table:** finding every row and column, taking each number and piece's name from its
+  cell, telling which voices make each pair, and turning hertz into cents.
+- **The statistics:** how many clusters there are, which intervals go in each or are unassigned, the
+  spreads and `--max-spread`, the drift, and "isn't stable".
+- **Most of the printing:** summaries, totals, rehearsal chords, drift and large moves, corrections,
+  the order of rows, and the words and numbers that name a file, piece, line, voice, cluster or
+  verdict. That includes showing each drift beside the right piece or chord.
+
+Given the chords that were read, these are proved of the habits and the drift:
 - Every usable interval is in exactly one cluster or is unassigned, at just the size that was sung.
 - A cluster's size is the average of its intervals, to a thousandth of a cent. So it isn't snapped.
-- A cluster is a habit just when it's heard in as many different chords as the director requires.
-- Moving all of a chord's pitches by the same amount leaves its intervals as they were.
-- A habit's examples are one to three of its own intervals, each from a different chord.
-- Given the drifts, every move of more than 30 cents is found, once and in order, and no other is.
+- A cluster is a habit just when it's heard in at least `--min-examples` different chords.
+- A habit has one to three example chords. They're different chords from your recordings, and each
+  has the habit's interval.
+- Every move of more than 30 cents in the estimated drift is found, once and in order, and no other.
+- Moving all of a chord's pitches by the same amount changes none of its intervals.
 
-These are proved of what's printed without `--compare`:
-- It's the report or the list, and is worked out with the director's own `--min-examples`.
+Of the report and `--list`, up to where Stet's libraries write the decimals and lay out the rows:
+- The report has a row for each habit and each rare cluster, with its average and its number of
+  chords, and a row for each unassigned interval.
 - The list has one row for each usable interval, with its own size and cluster, and no other rows.
-- The report has a row for each habit, each rare cluster and each unassigned interval. A cluster's
-  row has its average and its number of chords, under the same name as in the list.
-- No row in either calls a cluster with too few examples a habit.
-- Each chord that's chosen for rehearsal is from the recordings, and has its habit's interval.
+- Both give a cluster the same name, and never call one with too few examples a habit.
 
-Those proofs stop where the cells are handed to Stet's libraries, which write the decimals, line up
-the columns and quote the CSV. The report's summary, that its rehearsal rows and large moves are
-printed and what they say, and the other cells, such as files, lines and voices, are only tested.
-
-These are proved of a comparison, starting from the pitches that were read:
-- Its habits and targets come from the old recordings alone, by the director's own `--min-examples`.
-  No interval is judged against a cluster with too few examples.
+Of a comparison:
+- Habits and targets come from the old recordings alone. No interval is judged against a cluster
+  with fewer than `--min-examples` examples.
 - Every usable interval of a rehearsal is counted exactly once, as narrow, in tune, wide or
-  unmatched.
-- Targets and verdicts follow the rules above, with her own tolerance. An interval that's just on
-  one of its pair's targets is always in tune.
-- A voice is named just when the rule above says so, and only once. Taking its error out always
-  brings its two intervals nearer their targets in total.
+  unmatched. With `--list`, it has one row, with its own size, habit, target and verdict.
+- Targets and verdicts follow the rules under "Comparing a rehearsal", with your `--tolerance`. An
+  interval that's exactly on one of its pair's targets is always in tune.
+- A voice is named just when the rule for a note to correct says so, and once for each such chord.
+  Taking its error out brings its two intervals nearer their targets in total.
 - Moving all of a chord's pitches by the same amount changes no verdict, nor which voice is named.
-  Each pitch is first rounded to a thousandth of a cent, so the same chord in other frequencies can
-  still fall on the other side of a limit, if it's that close to one.
-- The list has one row for each usable interval, with its own size, habit, target and verdict.
+  Pitches are first rounded to a thousandth of a cent, which can tip a chord that's on a limit.
 
-The comparison's printed totals and tables, including `sung`, the printed error and "should be", and
-the order of their rows, are only tested. src/feedback.tests has whole comparisons, and
-test/comparison.py checks 150 random ones against a plain model. slow/long_comparison.sh, which is
-run by hand, does that for one of 300,000 chords.
-
-These are proved of reading:
-- A number is read as it was written, and only a zero is taken for silence.
-- A number is taken as a frequency just when it's from 20 to 5,000.
+Of files and pieces:
+- Once a number is taken from its cell, it's used unchanged if it's from 20 to 5,000, counts as
+  silence only if it's zero, and is otherwise refused.
+- If a frequency is refused, or a file can't be read, nothing is reported.
 - Each row that was read becomes one chord, with the same frequencies.
-- As many files are read as were named, and what's analyzed is just their pieces, in order.
-- A row starts a piece just when the rule above says so. Cutting a file into pieces loses, repeats,
-  alters and reorders no chord, so marks change no interval.
+- As many files are read as were named, and all of their pieces are analyzed, and nothing else.
+- A row starts a new piece just when its name is neither empty nor the current piece's.
+- Cutting a file into pieces loses, repeats, alters and reorders no chord, so marks change no
+  interval. That they change no cluster or verdict is only tested.
 - Each piece's drift is worked out from its own chords alone.
-- No old file is a copy of another file, nor a piece of another piece, if they're analyzed. The same
-  goes for rehearsals. Only a real copy is refused as one. The names in that refusal are only tested.
-- If a frequency or a file is refused, nothing is reported.
+- A file that exactly copies another whole file is refused, and so is a piece that copies another
+  whole piece. Nothing else is refused as a copy. Rehearsals are only checked against each other.
 
-Splitting a file into rows and cells, finding each column, the spaces around a piece's name, decimal
-commas, the other marks of silence, turning hertz into pitches, and which two voices make each pair
-are only tested. So are how a piece is named in print, and that marks change no cluster or verdict:
-test/pieces.py compares 30 random tapes, and one of 300,000 chords, with the same tapes cut into
-files, and with no marks.
-
-The statistics are only tested, on made-up singing whose true tuning is known, and not on real
-recordings. That's how many clusters there are and which interval goes in which, the spreads, the
-drift, and marking a habit as not stable.
+The tests use made-up singing whose true tuning is known, and no real recordings. REVIEWS.md has
+cases in which the statistics were found to go wrong.
 - src/main.tests and test/known_tuning.py read the printed report and list back, and check them
   against each other and against plain arithmetic.
 - src/drift.tests tries slides and jumps, an uneven scale, duets, solos, notes off by 20 cents, and
@@ -272,5 +264,9 @@ drift, and marking a habit as not stable.
 - src/report.tests checks the line of large moves in songs that move and rest at random.
 - src/trend.tests counts false marks of "not stable" in 40,000 recordings of each of seven kinds.
 - test/false_alarms.py counts the built program's false marks and false habits.
+- src/feedback.tests has whole comparisons, and test/comparison.py checks 150 random ones against a
+  plain model. slow/long_comparison.sh, which is run by hand, does that for one of 300,000 chords.
+- test/pieces.py compares 30 random tapes, and one of 300,000 chords, with the same tapes cut into
+  files, and with no marks.
 
 The C code runs in a sandbox. That it gives one answer for each number is checked on every call.
