@@ -130,3 +130,130 @@ program. README.md now says that these jobs are only tested.
 - Printing another piece's drift, in the drift table and beside a chord.
 - Swapping the words "narrow" and "wide" in the list, giving two rare clusters one number, and
   ignoring `--max-spread`.
+
+## 2027-01-07: a second look, where the review above didn't go
+Three more bugs, again in the statistics. The code hasn't changed, so the three above still stand,
+and these are numbered after them. All of the singing is made up, and the options are the defaults.
+
+### Bug 4: intervals that are spread evenly, with no valley, are taught as several habits
+Save this as even.py. Over a drone, it sings sizes that are evenly spaced between two limits, in a
+shuffled order. Its arguments are the number of chords, and the two limits in cents.
+
+    import random, sys
+    n, low, high = map(int, sys.argv[1:])
+    sizes = [low + (high - low) * (i + 0.5) / n for i in range(n)]
+    random.Random(0).shuffle(sizes)
+    print("bass,middle,top")
+    for size in sizes: print(f"110,{110 * 2 ** (size / 1200):.2f},")
+
+**Input:** the output of `python3 even.py 400 300 400`, which is a third that's sung anywhere from
+minor to major. Each 10 cents of that range has 40 chords.
+
+**Right answer:** one habit at 350 with a spread of 29, or none. NOTES.md says that two intervals
+need a valley between them to be two clusters, and there's none. README.md allows for luck, and for
+a long slide, but the sizes here have neither.
+
+**What it did:** it taught a minor, a neutral and a major third, the outer two as very precise.
+
+             cents  spread  chords
+    habit 1  310.3     6.0      82
+    habit 2  347.5    15.6     216
+    habit 3  387.2     7.4     102
+
+`400 300 500` has a spread of 58, so it's scatter by `--max-spread`, and should give no habit. It
+gave three, at 320, 395 and 474, with nothing unassigned. With sizes drawn at random from that
+range, all 40 seeds gave two to four habits in 400 chords, and 39 gave three to six in 2,000 chords.
+Rule 5 allows one by luck, at README.md's rates, of which the highest is 19%. Softer edges don't
+cure it: 40 songs of 10 chords, each with its own third from 300 to 400 and an error of 8 cents,
+gave two or three habits for 18 of 20 seeds.
+
+### Bug 5: "isn't stable" overstates the change in an interval that opens and closes a song
+Save this as ends.py. The octave is sung in the first and last 20 of 200 chords, and widens steadily
+through the song. Its arguments are a seed, and the whole change in cents.
+
+    import random, sys
+    seed, change = map(int, sys.argv[1:])
+    r = random.Random(seed)
+    print("bass,middle,top")
+    for i in range(200):
+        size = 1200 + change * i / 200 if i < 20 or i >= 180 else 700
+        print(f"110,,{110 * 2 ** ((size + r.gauss(0, 5)) / 1200):.2f}")
+
+**Input:** the output of `python3 ends.py 1 20`, and of `python3 ends.py 1 8`.
+
+**Right answer:** about 20 cents for the first, whose octaves average 1201.0 at the start and 1219.1
+at the end. No mark for the second, which goes from 1200.4 to 1207.7, since NOTES.md asks for a
+change of at least 10 cents.
+
+**What it did:** "Habit 2 isn't stable: it widens by about 32 cents as a performance goes on", and
+the same with 13 cents for the second. Of 20 seeds, 19 said 28 to 34 for the first, and 17 marked
+the second. It errs the other way too: a change of 25 cents, heard in the first 150 and last 10 of
+400 chords, was given as 12 to 20. Unlike bug 3, this takes just one song and one pair of voices.
+
+### Bug 6: a duet that sinks by 3 to 5 cents a chord can be said to rise
+Save this as slide.py. Its arguments are a seed, and how many cents both voices sink at each chord.
+
+    import random, sys
+    seed, fall = map(int, sys.argv[1:])
+    r, bass = random.Random(seed), 2
+    print("bass,middle,top")
+    for i in range(100):
+        bass = min(4, max(0, bass + r.randint(-1, 1)))
+        steps = (bass, bass + r.choice((4, 4, 4, 7)))
+        low, high = [110 * 2 ** (s / 7 + (r.gauss(0, 8) - fall * i) / 1200) for s in steps]
+        print(f"{low:.2f},,{high:.2f}")
+
+**Input:** the output of `python3 slide.py 31 3`.
+
+**Right answer:** about -125 at line 43 and -275 at the end, or unknown, by rule 4. The singing is
+close, with no jump, and README.md only warns of "a slide of more than about 6 cents a chord".
+
+**What it did:** it was a whole step too high from line 43 on, and suggested a change of key.
+
+    s.csv: -97 by line 93. Known in 8 of 12 passages.
+      from line  2   43   52  60   68   77   85   93
+      drift      0  +43  +30  -6  -23  -54  -73  -97
+
+Of 300 seeds, none was over 100 cents out at 2 cents a chord, 2 were at 3, 14 at 4, and 75 at 5. All
+of those had a line of large moves. It looks like bug 2, but there's no solo or rest.
+
+### More for the owner to decide
+9. **A falling tune gets no drift, however often it's repeated.** This sings the same verse ten
+   times, closely, and sinks by 96 cents. The report says "unknown, since too few notes come back",
+   though every note comes back. NOTES.md allows it, as only notes that were sung while the drift
+   was known count. It also happened to 11 to 18 of 40 random falling tunes, with verses of 24 to 64
+   chords, each sung six times at a steady pitch. Should a repeated verse be followed?
+
+       import random
+       r = random.Random(1)
+       print("bass,middle,top")
+       for i in range(320):
+           bass = 6 - 7 * (i % 32) // 32
+           hz = [110 * 2 ** ((bass + up) / 7 + (r.gauss(0, 8) - 0.3 * i) / 1200) for up in (0, 2, 4)]
+           print(*("%.2f" % f for f in hz), sep=",")
+
+10. **Two small neighbors can hide the commonest interval.** 1,000 fifths with a spread of 30 are a
+    habit. With 200 chords added at each of 600 and 800 cents, all 1,400 were unassigned, for 6 of
+    20 seeds. With a spread of 35, it was 18. Should the report say what `--max-spread` threw out?
+11. **A habit's stray notes can be taught as another habit.** With a third and a fifth in 1,000
+    chords, one in ten of them sung five times as loosely, 9 of 30 seeds showed an extra habit, such
+    as one at 765 cents in 10 chords. README.md's rates are only for aimless singing.
+12. **Raising `--max-spread` can spoil a tight habit.** In a song with some wrong notes, a fourth at
+    513 with a spread of 7 became one at 540 with a spread of 94, under `--max-spread 200`. Habits
+    moved like that in 3 of 300 songs, and in none at 75 or 100.
+13. **`--compare today/*.csv old/*.csv` takes all but the first rehearsal for old recordings,** so
+    they help to set the targets. The comparison doesn't say which files its habits came from.
+14. **`NA` or `-` in the `piece` column starts a piece of that name,** though in a voice's column it
+    means an empty cell. R writes empty cells as `NA`, so a song that's named once would be cut
+    after its first chord. That's what the ticket says, but is it wanted?
+
+### What else I tried, with nothing wrong
+- Drift in songs of up to 3,000 chords that sink by up to 1 cent a chord, with drones, wrong notes
+  and missing notes. Jumps of 35 and 45 cents. One voice that slides alone, in trios and duets.
+  Where the drift was known, none of those was off by a step.
+- 300 songs under six values of `--max-spread`. No cluster had under three intervals, crowded its
+  neighbor, or was much wider than the limit.
+- Odd and extreme values of the options, a file's name with an escape code and a byte that isn't
+  UTF-8, a quoted heading after a byte order mark, and stray quotes in two different columns.
+- 30,000 chords with octave errors, in steps of 10 to 50 cents and of 1 and 5.4 hertz. Coarse steps
+  gave up to 74 clusters, as README.md warns, and none took over 5 seconds.
