@@ -3,7 +3,7 @@ import server/scenarios { CommandResult, run_command }
 import ./main { refusal, section, with_files }
 
 // Makes a file of chords that are written with spaces between them.
-fn file_of(chords: Str) -> Text {
+pub fn file_of(chords: Str) -> Text {
   "bass,middle,top\n" + chords.words().map(it => "{it}\n").join("")
 }
 

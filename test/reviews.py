@@ -1,0 +1,35 @@
+#!/usr/bin/env python3
+"""Runs the built program on the songs that REVIEWS.md found it to get wrong."""
+import os
+import random
+import re
+import subprocess
+
+
+def report_on(rows, heading="bass,middle,top"):
+    with open("s.csv", "w") as file:
+        print(heading, *rows, sep="\n", file=file)
+    return subprocess.check_output([os.environ["PROGRAM"], "s.csv"], text=True)
+
+
+def habits_in(report):
+    """Each habit's size, and its number of chords."""
+    rows = re.findall(r"^habit \d+ +([\d.]+) +[\d.]+ +(\d+) ", report, re.M)
+    return [(float(cents), int(chords)) for cents, chords in rows]
+
+
+def steps(seed, chords, error, ninths):
+    """A scale of seven equal steps, and then some chords with a ninth."""
+    rng = random.Random(seed)
+    shapes = [(2, 4), (2, 4), (3, 4), (4, 7), (0, 4), (2, 5), (4, 6)]
+    for shape in [shapes[at % 7] for at in range(chords)] + [(4, 8)] * ninths:
+        bass = rng.randrange(5)
+        hertz = [110 * 2 ** ((bass + up) / 7 + rng.gauss(0, error) / 1200) for up in (0, *shape)]
+        yield ",".join(f"{it:.2f}" for it in hertz)
+
+
+# Each step is a habit, and keeps nearly all of its chords.
+for chords, error, ninths in [(7000, 25, 1000), (7000, 25, 0), (140, 15, 20), (140, 15, 0)]:
+    habits = habits_in(report_on(steps(1, chords, error, ninths)))
+    assert [round(cents * 7 / 1200) for cents, _ in habits] == list(range(9 if ninths else 8)), habits
+    assert all(count >= 0.9 * chords / 7 for _, count in habits), habits
