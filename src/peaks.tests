@@ -1,4 +1,5 @@
-import ./synthetic { source }
+import random
+import ./synthetic { Source, source }
 
 // Each bell is a center, a spread and a share. A stray's label is -1.
 fn labels_under(bells: [(F64, F64, F64)], points: [F64]) -> List<Int> {
@@ -108,4 +109,42 @@ test "a real peak is kept at the edge of scatter, on its slope, or beside it" {
 test "a small peak is kept beside a large one" {
   sizes = synthetic.sizes(each(0..3), [source(386.0, 10.0, 1000), source(440.0, 10.0, 60)])
   expect peaks_among(sizes) == 2
+}
+
+// True if each source has a peak of its own, which has at least 85% of its intervals.
+fn keeps_each(seed: Int, sources: [Source]) -> Bool {
+  labels = label(synthetic.sizes(seed, sources), 50.0)
+  var start = 0, found = Set<Size>()
+  for from in sources {
+    own = labels[start..start + from.count]
+    start += from.count
+    numbers = Set.of(own.filter_map(it => it)).keys()
+    kept = numbers.first_where(number => 100 * own.count(it => it == number) >= 85 * own.size)
+    found.add(kept else return false)
+  }
+
+  found.size == sources.size
+}
+
+test "adding a habit to a scale of any length loses no other, however often it's sung" {
+  set_time_limit(120s)
+  seed = each(0..24)
+  var rng = random.new(seed)
+  spread = 10.0 + 11.0 * rng.float()
+  scale = List.filled_by(rng.between(2, 13), step => {
+    source(1200.0 / 7.0 * F64(step + 1), spread, [24, 24, 24, 140][rng.below(4)])
+  })
+
+  center = 1200.0 / 7.0 * F64([0, scale.size + 1, scale.size + 7][rng.below(3)])
+  added = source(center, spread, [24, 300, 3000][rng.below(3)])
+  expect keeps_each(seed, scale) and keeps_each(seed, scale + [added])
+}
+
+test "two close habits stay apart, however often a distant one is sung" {
+  thirds: List<Source> = [source(316.0, 14.0, 24), source(386.0, 14.0, 24)]
+  seeds = List.filled_by(30, seed => seed).filter(seed => keeps_each(seed, thirds))
+  expect seeds.size >= 27
+
+  fifths = source(702.0, 10.0, each(400, 10_000))
+  for seed in seeds { expect keeps_each(seed, thirds + [fifths]) }
 }
