@@ -19,8 +19,8 @@ const min_count = 2.0
 
 const octave = 1200.0
 
-// The background's range is judged from this share of the intervals, leaving out the widest. If one
-// octave error could stretch it, it would be so thin that ordinary scatter looked crowded.
+// The background is even over the range of this share of the intervals, leaving out the widest. If
+// one octave error could stretch that, it would be so thin that ordinary scatter looked crowded.
 const trusted_share = 0.9
 
 // A normal curve. `share` is the fraction of all intervals that it accounts for. A gap has no sign,
@@ -28,9 +28,10 @@ const trusted_share = 0.9
 // singing would seem to end in a cliff at unison, and that would be taken for a cluster.
 pub data Bell { center: F64, spread: F64, share: F64 }
 
-// The background has the share that the bells leave, spread evenly from unison up to `range`.
-// The few intervals beyond that are weighed against the same density.
-pub data Mixture { bells: List<Bell>, range: F64 }
+// The background has the share that the bells leave. It's even from unison up to `range`, and goes
+// on for `overhang` more, to the widest interval, at `thinning` times that density. The overhang
+// comes out of its share too. If that were free, it could explain a row of habits as well as bells.
+pub data Mixture { bells: List<Bell>, range: F64, overhang: F64 = 0.0, thinning: F64 = 1.0 }
 
 // `bits` is minus the log2 of the likelihood of the intervals, so a better fit has fewer.
 pub data Fit { mixture: Mixture, bits: F64 }
@@ -59,16 +60,41 @@ pub fn Bell.chances_above(self, points: [F64]) -> List<F64> {
 pub fn Mixture.background_only(histogram: Histogram) -> Mixture {
   widest = histogram.cents.last() else 0.0
   widest_trusted = histogram.quantile(trusted_share) else 0.0
-  Mixture { bells: [], range: max(octave, min(widest, widest_trusted / trusted_share)) }
+  range = max(octave, min(widest, widest_trusted / trusted_share))
+  even = Mixture { bells: [], range, overhang: max(widest - range, 0.0) }
+  Mixture { ..even, thinning: even.thinning_for(histogram.cents, histogram.counts) }
 }
 
-pub fn Mixture.background_density(self) -> F64 { (1.0 - @bells.sum(bell => bell.share)) / @range }
+// The fraction of all intervals, per cent, that the background expects within its range.
+fn Mixture.background_level(self) -> F64 {
+  (1.0 - @bells.sum(bell => bell.share)) / (@range + @thinning * @overhang)
+}
+
+pub fn Mixture.background_densities(self, points: [F64]) -> List<F64> {
+  level = @background_level()
+  points.map(cents => if cents <= @range { level } else { @thinning * level })
+}
+
+// The thinning that best fits this many strays at each point, and one more that could be anywhere.
+fn Mixture.thinning_for(self, points: [F64], strays: [F64]) -> F64 {
+  if @overhang == 0.0 { return 1.0 }
+
+  within = points.partition_point(cents => cents <= @range)
+  one_more = 1.0 / (@range + @overhang)
+  near = strays[..within].sum() / @range + one_more
+  far = strays[within..].sum() / @overhang + one_more
+  min(far / near, 1.0)
+}
 
 // The fraction of all intervals that the mixture expects above each point.
 pub fn Mixture.shares_above(self, points: [F64]) -> List<F64> {
-  background = @background_density()
+  level = @background_level()
   gaps = points.map(cents => max(cents, 0.0))
-  var shares = gaps.map(cents => background * max(@range - cents, 0.0))
+  var shares = gaps.map(cents => {
+    overhang_above = (@range + @overhang - cents).clamp(0.0, @overhang)
+    level * (max(@range - cents, 0.0) + @thinning * overhang_above)
+  })
+
   for bell in @bells {
     for side in [bell, bell.mirrored()] {
       for at, chance in side.chances_above(gaps) { shares[at] += bell.share * chance }
@@ -110,7 +136,8 @@ fn footprint_of(bell: Bell, histogram: Histogram) -> Footprint {
 // One round of expectation-maximization. Returns how well `mixture` fits, and the next one to try.
 fn improve(histogram: Histogram, take mixture: Mixture) -> (Fit, Mixture) {
   footprints = mixture.bells.map(bell => footprint_of(bell, histogram))
-  var totals = List.filled(histogram.cents.size, mixture.background_density())
+  background = mixture.background_densities(histogram.cents)
+  var totals = copy background
   for footprint in footprints {
     for at, density in footprint.direct { totals[footprint.first_bin + at] += density }
     for at, density in footprint.folded { totals[footprint.first_bin + at] += density }
@@ -120,7 +147,8 @@ fn improve(histogram: Histogram, take mixture: Mixture) -> (Fit, Mixture) {
   for bin, log in Libm.log2(totals) { bits -= histogram.counts[bin] * log }
 
   bells = footprints.filter_map(footprint => refitted_bell(histogram, footprint, totals))
-  next = Mixture { bells, range: mixture.range }
+  strays = List.filled_by(totals.size, bin => histogram.counts[bin] * background[bin] / totals[bin])
+  next = Mixture { ..mixture, bells, thinning: mixture.thinning_for(histogram.cents, strays) }
   (Fit { mixture, bits }, next)
 }
 

@@ -48,3 +48,16 @@ test "the share above a point counts both the bells and the background" {
     expect (shares[at] - expected).abs() < 1e-6
   }
 }
+
+test "the background explains no more than its share, however far the intervals go" {
+  far = source(each(900.0, 1200.0, 1400.0, 4000.0), 30.0, each(1, 20, 200))
+  histogram = Histogram.of(synthetic.sizes(1, [source(700.0, 10.0, 500), far], strays: 100))
+  guess = Mixture { ..Mixture.background_only(histogram), bells: guess_at([700.0]).bells }
+  fitted = fit(histogram, guess, 200).mixture
+
+  widest = max(histogram.cents[histogram.cents.size - 1], 1200.0)
+  points = List.filled_by(10_000, at => widest * F64(at) / 10_000.0)
+  explained = fitted.background_densities(points).sum() * widest / 10_000.0
+  expect (explained + fitted.bells[0].share - 1.0).abs() < 0.001
+  expect (fitted.shares_above([0.0])[0] - 1.0).abs() < 1e-9
+}

@@ -78,8 +78,8 @@ fn label_points(fitted: Mixture, max_spread: F64, points: [F64]) -> List<Size?> 
     + all_peaks.filter(peak => peak.spread() > max_spread).flat_map(peak => peak.bells)
 
   // A peak has to explain a point better than the scatter and the background do together.
-  background = fitted.background_density()
-  var to_beat = summed_densities(scatter, points).map(density => density + background)
+  var to_beat = fitted.background_densities(points)
+  for at, density in summed_densities(scatter, points) { to_beat[at] += density }
   var labels = List<Size?>.filled(points.size, none)
   for number, peak in peaks {
     chances = peak.chances_further_out(points)

@@ -87,13 +87,13 @@ fn with_a_new_bell(histogram: Histogram, current: Mixture) -> List<Mixture> {
 fn bell_for_largest_crowd(histogram: Histogram, current: Mixture, reach: F64) -> Bell? {
   above_start = current.shares_above(histogram.cents.map(cents => cents - reach))
   above_end = current.shares_above(histogram.cents.map(cents => cents + reach))
-  background = current.background_density()
+  background = current.background_densities(histogram.cents)
   var best: Bell? = none, best_surprise = 0.0
   for bin, center in histogram.cents {
     (first, end) = histogram.bins_near(center, reach)
     found = histogram.counts[first..end].sum()
-    past_range = (center + reach - current.range).clamp(0.0, 2.0 * reach)
-    expected = histogram.total * (above_start[bin] - above_end[bin] + background * past_range)
+    past_end = max(center + reach - current.range - current.overhang, 0.0)
+    expected = histogram.total * (above_start[bin] - above_end[bin] + background[bin] * past_end)
 
     // A count's square root varies by the same amount, however large the count is.
     surprise = found.sqrt() - expected.sqrt()

@@ -40,8 +40,9 @@ test "the order of the intervals doesn't matter" {
 test "any intervals give a mixture that makes sense" (sizes: List<(u32, u8)>) {
   set_time_limit(120s)
   repeated = sizes.flat_map(((size, times)) => List.filled(Int(times % 8), Int(size)))
-  found = best_mixture(Histogram.of(repeated))
-  expect found.background_density() > 0.0
+  histogram = Histogram.of(repeated)
+  found = best_mixture(histogram)
+  expect found.background_densities(histogram.cents).all(density => density > 0.0)
   for bell in found.bells {
     expect bell.center.is_finite() and bell.spread >= 5.0 and bell.share > 0.0
   }
