@@ -148,3 +148,8 @@ test "two close habits stay apart, however often a distant one is sung" {
   fifths = source(702.0, 10.0, each(400, 10_000))
   for seed in seeds { expect keeps_each(seed, thirds + [fifths]) }
 }
+
+test "two octaves of loose steps are all habits, though no one of them pays for its bell" {
+  steps = List.filled_by(14, step => source(1200.0 / 7.0 * F64(step + 1), 21.0, 20))
+  expect keeps_each(each(0..3), steps)
+}

@@ -13,10 +13,20 @@ const parameters_per_bell = 3.0
 // margin, about one in ten small sets of random intervals seemed to have a cluster.
 const margin_bits = 2.0
 
+// Two bells have nothing to do with each other if they're further apart than both of these. The
+// second is counted in the spreads of each.
+const min_apart_cents = 100.0
+const min_apart_spreads = 3.0
+
+// Fewer intervals than this often bunch by luck, and a larger archive has more places for that.
+const handful = 7.0
+
 // A smaller gain than this doesn't count, so the search has to end.
 const min_gain_bits = 0.1
 
-// A bell may only pay once its neighbors have bells too, so the search goes on past a failure.
+// A bell may only pay once its neighbors have bells too, so the search goes on past a failure. In a
+// long row of habits, many fall short before the background is rid of them all. So a bell that
+// saves half of its price doesn't count as a failure.
 const patience = 3
 
 // Each guess gets a short trial, and only the best is fitted in full.
@@ -30,23 +40,45 @@ pub fn best_mixture(histogram: Histogram) -> Mixture {
   empty = Mixture.background_only(histogram)
   if histogram.cents.is_empty() { return empty }
 
-  price = parameters_per_bell / 2.0 * Libm.log2([histogram.total])[0] + margin_bits
-  grown = grow(histogram, mixture.fit(histogram, empty, 0), price)
-  prune(histogram, grown, price).mixture
+  grown = grow(histogram, mixture.fit(histogram, empty, 0))
+  prune(histogram, grown).mixture
 }
 
-// Lower is better. `price` is how many bits each bell has to save.
-fn score(fit: Fit, price: F64) -> F64 { fit.bits + price * F64(fit.mixture.bells.size) }
+// Lower is better.
+fn score(histogram: Histogram, fit: Fit) -> F64 {
+  bells = fit.mixture.bells
+  fit.bits + price_of(bells.map(bell => histogram.total * share_at_stake(histogram, bell, bells)))
+}
 
-fn grow(histogram: Histogram, take start: Fit, price: F64) -> Fit {
+// How many bits some bells have to save, if each is judged on this many intervals.
+fn price_of(counts: [F64]) -> F64 {
+  Libm.log2(counts).sum(log => parameters_per_bell / 2.0 * log + margin_bits)
+}
+
+// The share of the intervals that a bell is judged on. It leaves out those of distant bells, or
+// singing more fifths would raise the price of a third.
+fn share_at_stake(histogram: Histogram, bell: Bell, bells: [Bell]) -> F64 {
+  if bell.share * (histogram.total + 1.0) < handful { return 1.0 }
+
+  distant = bells.filter(other => {
+    apart = max(min_apart_cents, min_apart_spreads * (bell.spread + other.spread))
+    (other.center - bell.center).abs() > apart
+  })
+
+  1.0 - distant.sum(other => other.share)
+}
+
+fn grow(histogram: Histogram, take start: Fit) -> Fit {
+  half_price = price_of([histogram.total]) / 2.0
   var best = start, latest = start, failures = 0
   while failures < patience {
     guesses = with_a_new_bell(histogram, latest.mixture) + with_a_bell_split(latest.mixture)
-    latest = fit_best_guess(histogram, guesses, price) else break
-    if is_better(latest, best, price) {
+    earlier_bits = latest.bits
+    latest = fit_best_guess(histogram, guesses) else break
+    if is_better(histogram, latest, best) {
       best = latest
       failures = 0
-    } else {
+    } else if earlier_bits - latest.bits < half_price {
       failures += 1
     }
   }
@@ -54,24 +86,24 @@ fn grow(histogram: Histogram, take start: Fit, price: F64) -> Fit {
   best
 }
 
-fn prune(histogram: Histogram, take start: Fit, price: F64) -> Fit {
+fn prune(histogram: Histogram, take start: Fit) -> Fit {
   var best = start
   loop {
-    smaller = fit_best_guess(histogram, with_a_bell_removed(best.mixture), price) else break
-    if not is_better(smaller, best, price) { break }
+    smaller = fit_best_guess(histogram, with_a_bell_removed(best.mixture)) else break
+    if not is_better(histogram, smaller, best) { break }
     best = smaller
   }
 
   best
 }
 
-fn is_better(fit: Fit, other: Fit, price: F64) -> Bool {
-  score(fit, price) < score(other, price) - min_gain_bits
+fn is_better(histogram: Histogram, fit: Fit, other: Fit) -> Bool {
+  score(histogram, fit) < score(histogram, other) - min_gain_bits
 }
 
-fn fit_best_guess(histogram: Histogram, guesses: [Mixture], price: F64) -> Fit? {
+fn fit_best_guess(histogram: Histogram, guesses: [Mixture]) -> Fit? {
   trials = guesses.map(guess => mixture.fit(histogram, guess, trial_rounds))
-  winner = try trials.min_by(trial => score(trial, price))
+  winner = try trials.min_by(trial => score(histogram, trial))
   mixture.fit(histogram, winner.mixture, full_rounds)
 }
 
