@@ -153,3 +153,38 @@ test "two octaves of loose steps are all habits, though no one of them pays for 
   steps = List.filled_by(14, step => source(1200.0 / 7.0 * F64(step + 1), 21.0, 20))
   expect keeps_each(each(0..3), steps)
 }
+
+// Ways of spreading intervals over a range, with no valley anywhere.
+type Hump = flat | soft_edged | sloping | stepped
+
+// A point of the range, which is from 0 to 1.
+fn Hump.draw(self, edit rng: random.Rng) -> F64 {
+  match self {
+    :flat => rng.float()
+    :soft_edged => rng.float() + 0.05 * rng.normal()
+    :sloping => min(rng.float(), rng.float())
+    :stepped => rng.float() * if rng.chance(0.3) { 0.5 } else { 1.0 }
+  }
+}
+
+test "intervals with no valley between them are seldom more than one peak" {
+  set_time_limit(120s)
+  hump = each(Hump.all)
+  var rng = random.new(1), split = 0
+  for _ in 0..30 {
+    low = 100.0 + 1200.0 * rng.float()
+    width = 60.0 + 140.0 * rng.float()
+    sizes = List.filled_by(rng.between(300, 2000), _ => low + width * hump.draw(edit rng))
+    if peaks_among(sizes.map(synthetic.millicents)) > 1 { split += 1 }
+  }
+
+  expect split <= 3
+}
+
+test "a shallow valley still parts two peaks, and so does a deep one in a short recording" {
+  (larger, smaller, spreads_apart) =
+    each((500, 500, 3.0), (100, 100, 3.6), (150, 30, 5.0), (10, 8, 7.0))
+  sources = [source(330.0, 12.0, larger), source(330.0 + 12.0 * spreads_apart, 12.0, smaller)]
+  draws = List.filled_by(30, seed => synthetic.sizes(seed, sources))
+  expect draws.count(sizes => peaks_among(sizes) == 2) >= 27
+}
