@@ -28,6 +28,8 @@
     is named.
 14. A piece's drift depends on its own rows alone.
 15. Marking pieces changes no interval, cluster or verdict.
+16. Two habits have a valley between them, and adding a well-separated habit loses no other. Both
+    are judged from the evidence, so README.md gives the rates at which luck gets in the way.
 
 ## Other rules that a user would notice
 - Columns are found by name in any case, and others are ignored, even if they share a name. Commas,
@@ -52,8 +54,10 @@
 - A gap has no sign, so crossed voices count like uncrossed ones, and a unison's size is the average
   distance between the voices, which is a little above 0. A tenth isn't folded into a third.
 - The three pairs of voices are clustered together.
-- Two intervals need a valley between them to be two clusters. That takes about 2.7 spreads, and at
-  least 14 cents. One or two intervals alone are too few to show a cluster.
+- A valley between two clusters takes about 2.7 spreads, and at least 14 cents. One or two intervals
+  alone are too few to show a cluster.
+- Sizes with no valley between them are one cluster, or scatter if together they're wider than
+  `--max-spread`. A peak that's twice as tall as the rest of such scatter can still be a cluster.
 - A cluster has to be twice as crowded as the unassigned intervals on each side of it.
 - An example is a distinct chord, so a chord with two thirds is one example of the third. A habit
   needs 8, unless `--min-examples` says otherwise.

@@ -155,8 +155,10 @@ rehearsal of 300,000 chords takes a few seconds.
 ## How it works
 - **Intervals** are the gaps between voices in the same chord, so shared drift cancels out of them.
 - **Clusters** are the peaks of a mixture of bell curves over an even background. The Bayesian
-  information criterion chooses how many bells there are. An interval is unassigned if scatter
-  explains it better than any peak does, or if it's further out than 999 in 1,000 of a peak's own.
+  information criterion chooses how many bells there are, and judges each by the intervals near it.
+  Neighboring peaks are joined if one hump with no valley explains their intervals better. An
+  interval is unassigned if scatter explains it better than any peak does, or if it's further out
+  than 999 in 1,000 of a peak's own.
 - **Drift** is found by sliding each passage of about eight chords until it matches the notes that
   each voice sang before. The middle one of the three voices' shifts is the shared drift. It can
   follow up to 50 cents from one passage to the next. After a larger jump, or while the melody is on
@@ -190,7 +192,23 @@ These are the shares of made-up aimless duets that showed one, with the default 
 | Intervals from anywhere in | 30 chords | 100 chords | 400 chords |
 |-|-|-|-|
 | the octave | 1% | under 1% | not measured |
-| 200 to 700 cents | 16% | 19% | 4% |
+| 200 to 700 cents | 16% | 21% | 4% |
+
+**Luck can also make a valley.** These are the shares that showed two or more habits, where the
+first range should give one, and the second none, since it's wider than `--max-spread`:
+
+| Intervals from anywhere in | 30 chords | 100 chords | 400 chords |
+|-|-|-|-|
+| 300 to 400 cents | 15% | 9% | under 1% |
+| 300 to 500 cents | 16% | 12% | under 1% |
+
+If each of 400 thirds is also off by 8 cents, so that the range has soft edges, it's 15%. If 40 songs
+each keep to a third of their own from that range, they mostly do bunch, and it's over half.
+
+**A habit that's barely supported can go either way.** Two habits that are three spreads apart, with
+200 chords each, are taken for one about one time in ten. About one time in 200, a loosely sung
+habit of 20 chords is cut in two. And the more of the range that habits fill, the more they look
+like scatter, so a long scale needs about 20 chords for each step when notes are off by 15 cents.
 
 **A habit with no mark may still have changed.** Only a steady widening or narrowing is marked as not
 stable. An interval that changes at one stroke, or goes away and comes back, shows as two habits or

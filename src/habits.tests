@@ -1,4 +1,5 @@
 // These tests run the real main on singing whose habits are easy to get wrong.
+import random
 import server/scenarios { CommandResult, run_command }
 import ./feedback { file_of }
 import ./main { with_files }
@@ -66,9 +67,11 @@ test "each of nine steps is a habit, up to a ninth" with scenarios {
   })
 }
 
-// Over a drone, 400 sizes that are evenly spaced between two limits.
+// Over a drone, 400 sizes that are evenly spaced between two limits, in a shuffled order.
 fn evenly_spread(low: F64, high: F64) -> Text {
-  sizes = List.filled_by(400, at => low + (high - low) * (F64(at) + 0.5) / 400.0)
+  var sizes = List.filled_by(400, at => low + (high - low) * (F64(at) + 0.5) / 400.0)
+  var rng = random.new(0)
+  rng.shuffle(edit sizes)
   file_of(sizes.map(cents => "110,{(110.0 * (cents / 1200.0).exp2()).to_fixed(2)},").join(" "))
 }
 

@@ -26,6 +26,11 @@ pub fn Histogram.bin_of(self, size: Millicents) -> Size? {
   @bins_by_cent.get(pitch.nearest_cent(size))
 }
 
+// How many intervals are nearest to this whole number of cents.
+pub fn Histogram.count_at(self, cent: Int) -> F64 {
+  if @bins_by_cent.get(cent) is some(bin) { @counts[bin] } else { 0.0 }
+}
+
 // The size that this share of the intervals are at or below, or none if there are no intervals.
 pub fn Histogram.quantile(self, share: F64) -> F64? {
   var so_far = 0.0

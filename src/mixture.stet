@@ -43,6 +43,15 @@ pub fn Bell.densities(self, points: [F64]) -> List<F64> {
   densities
 }
 
+pub fn summed_densities(bells: [Bell], points: [F64]) -> List<F64> {
+  var sums = List.filled(points.size, 0.0)
+  for bell in bells {
+    for at, density in bell.densities(points) { sums[at] += density }
+  }
+
+  sums
+}
+
 fn Bell.mirrored(self) -> Bell { Bell { ..self, center: -@center } }
 
 fn Bell.unfolded_densities(self, points: [F64]) -> List<F64> {

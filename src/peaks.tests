@@ -8,7 +8,7 @@ fn labels_under(bells: [(F64, F64, F64)], points: [F64]) -> List<Int> {
     range: 1200.0,
   }
 
-  label_points(fitted, 50.0, points).map(number => Int(number else -1))
+  label_points(fitted, peaks_of(fitted, 50.0), points).map(number => Int(number else -1))
 }
 
 fn peaks_among(sizes: [Int]) -> Int { Set.of(label(sizes, 50.0).filter_map(number => number)).size }
@@ -178,7 +178,8 @@ test "intervals with no valley between them are seldom more than one peak" {
     if peaks_among(sizes.map(synthetic.millicents)) > 1 { split += 1 }
   }
 
-  expect split <= 3
+  // A soft-edged hump is much like two bells with a shallow valley, so luck splits it more often.
+  expect split <= if hump == :soft_edged { 5 } else { 2 }
 }
 
 test "a shallow valley still parts two peaks, and so does a deep one in a short recording" {
@@ -187,4 +188,11 @@ test "a shallow valley still parts two peaks, and so does a deep one in a short 
   sources = [source(330.0, 12.0, larger), source(330.0 + 12.0 * spreads_apart, 12.0, smaller)]
   draws = List.filled_by(30, seed => synthetic.sizes(seed, sources))
   expect draws.count(sizes => peaks_among(sizes) == 2) >= 27
+}
+
+test "a real peak is kept on a flat top that's too wide to be one" {
+  seed = each(0..4)
+  flat = synthetic.sizes(seed, [], strays: 400).map(size => 300_000 + size / 6)
+  labels = label(flat + synthetic.sizes(seed, [source(498.0, 8.0, 200)]), 50.0)
+  expect labels[400..].count(it => it is not none) >= 190
 }

@@ -47,3 +47,15 @@ for chords, lowest, highest, max_share in [
 ]:
     aimless = reports_on(200, chords, lambda rng: rng.uniform(lowest, highest))
     expect_rare("habit 1", aimless, max_share)
+
+# Sizes with no valley between them are one habit at most, but for the same kind of luck.
+for chords, lowest, highest, max_share in [
+    (30, 300, 400, 0.18),
+    (100, 300, 400, 0.15),
+    (400, 300, 400, 0.04),
+    (30, 300, 500, 0.20),
+    (100, 300, 500, 0.17),
+    (400, 300, 500, 0.06),
+]:
+    even = reports_on(200, chords, lambda rng: rng.uniform(lowest, highest))
+    expect_rare("habit 2", even, max_share)
