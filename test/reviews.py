@@ -33,3 +33,26 @@ for chords, error, ninths in [(7000, 25, 1000), (7000, 25, 0), (140, 15, 20), (1
     habits = habits_in(report_on(steps(1, chords, error, ninths)))
     assert [round(cents * 7 / 1200) for cents, _ in habits] == list(range(9 if ninths else 8)), habits
     assert all(count >= 0.9 * chords / 7 for _, count in habits), habits
+
+
+def resting(seed, chords, fall, rest, soloist):
+    """Two verses that each sink by `fall`. The choir holds its pitch through the rows between."""
+    rng = random.Random(seed)
+
+    def row(drift, sings):
+        bass = rng.randrange(5)
+        ups = (0, rng.choice((2, 3)), 4)
+        hertz = [110 * 2 ** ((bass + up) / 7 + (drift + rng.gauss(0, 8)) / 1200) for up in ups]
+        return ",".join(f"{it:.2f}" if voice in sings else "" for voice, it in enumerate(hertz))
+
+    yield from (row(-fall * at / chords, [0, 1, 2]) for at in range(chords))
+    yield from (row(-fall, soloist) for _ in range(rest))
+    yield from (row(-fall - fall * at / chords, [0, 1, 2]) for at in range(chords))
+
+
+# The drift is known to the end, and is what the two verses sank by.
+for chords, fall, rest in [(32, 60, 72), (32, 60, 48), (48, 50, 96)]:
+    for seed in range(30):
+        report = report_on(resting(seed, chords, fall, rest, [[1], []][seed % 2]))
+        drift = int(re.search(r"^s.csv: (\S+) by line", report, re.M)[1])
+        assert abs(drift + fall * (2 - 8 / chords)) <= 16 and "Unknown from" not in report, report
