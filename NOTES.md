@@ -30,6 +30,8 @@
 15. Marking pieces changes no interval, cluster or verdict.
 16. Two habits have a valley between them, and adding a well-separated habit loses no other. Both
     are judged from the evidence, so README.md gives the rates at which luck gets in the way.
+17. If the choir resumes where it stopped, no solo or rest puts its drift a step out (README.md says
+    where loose singing hides that it did).
 
 ## Other rules that a user would notice
 - Columns are found by name in any case, and others are ignored, even if they share a name. Commas,
@@ -77,6 +79,9 @@
   sang while it was known. So after a jump that it can't follow, it's unknown until the choir comes
   back. It's unknown throughout unless a third of the later passages match far better than chance.
   Solos and silences don't count toward that either way.
+- After a solo or a rest, a choir has come back where it stopped if it's within 20 cents of its last
+  passage, or of where its next one would have been. Unless a soloist slid on meanwhile, new notes
+  don't count against that. So if all of its notes are new there, its drift is unknown.
 - A move that's split between two passages needs no warning, if neither part is over 30 cents.
 - A habit has up to three example chords. Those within one spread of its size come first, then whole
   chords in which every interval is a habit, and then the closest.

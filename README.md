@@ -162,7 +162,8 @@ rehearsal of 300,000 chords takes a few seconds.
 - **Drift** is found by sliding each passage of about eight chords until it matches the notes that
   each voice sang before. The middle one of the three voices' shifts is the shared drift. It can
   follow up to 50 cents from one passage to the next. After a larger jump, or while the melody is on
-  new notes, the drift is unknown until the choir comes back to notes that it knows.
+  new notes, the drift is unknown until the choir comes back to notes that it knows. After
+  a solo or a rest, it's looked for both where the choir stopped and where its slide would have led.
 
 ## Where it can be wrong
 **A comparison doesn't know the score,** so a note that's nearer another habit is judged against
@@ -178,6 +179,14 @@ The habits aren't affected by any of these.
 less. A jump in the middle of a passage may get none either, if it's split into two small moves. Of
 30 made-up songs that dropped by 120 cents there, 13 had neither a warning nor an unknown ending.
 When they dropped at the start of a passage, all had one or the other.
+
+**A choir that slides by a whole step during a solo or a rest is taken to have stayed,** if its notes
+fit both equally. That's a slide within about 30 cents of one or more steps. After a silent rest,
+it's enough that they're in tune where it stopped, since a tune may go on to new notes. Of made-up
+trios that slid on through up to 400 rows, about one in six was a step out in a scale of equal steps,
+and one in twelve in an uneven one. Of 6,000 that waited, with notes off by 8 cents, none was. With
+notes off by 15 cents, or in duets, up to 6 in 1,000 were, since they seemed not to be where they'd
+stopped.
 
 Drift is measured from about eight opening chords, so their errors carry through the song. A passage
 can be off by about twice as much as a typical note is.

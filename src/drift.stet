@@ -26,6 +26,12 @@ const min_familiarity = 0.135
 const clear_odds = 100.0
 const nearby_cents: List<Int> = List.filled_by(17, at => 10 * at - 80)
 
+// A choir may have come back just where it stopped if it's this close, since no drift is exact.
+const same_pitch_cents = 20
+
+// It takes these odds to believe that such a choir is really a step away. Luck often gives less.
+const overwhelming_odds = 10_000.0
+
 // How well a passage matches what came before. It takes two voices to try.
 type Match = untried | doubtful | clear
 
@@ -108,18 +114,18 @@ type Look = first | second
 fn follow(chords: [Chord], slopes: [F64], look: Look) -> List<Passage> {
   bell = note_bell()
   var memories = Voice.all.map(_ => Memory {}), passages = List<Passage>()
-  var has_opened = false, latest = 0
+  var has_opened = false, trail = Trail.at(0)
   for number, slope in slopes {
     start = number * chords.size / slopes.size
     end = (number + 1) * chords.size / slopes.size
     sung = leveled(chords[start..end], slope)
     parts = parts_of(sung)
-    votes = List.filled_by(parts.size, voice => memories[voice].best_shift(parts[voice], latest))
 
     // A solo can't be the opening, since it takes two voices to match one.
     has_two_voices = parts.count(notes => notes.size >= min_returns) >= 2
     is_opening = has_two_voices and not has_opened
-    drift = if is_opening { some(0) } else { shared_drift(votes, latest) }
+    slide = whole_cents(slope * F64(sung.size))
+    drift = if is_opening { some(0) } else { drift_along(trail, slide, parts, memories) }
     matched: Match = if has_two_voices and has_opened {
       match_at(drift, parts, memories)
     } else {
@@ -130,25 +136,104 @@ fn follow(chords: [Chord], slopes: [F64], look: Look) -> List<Passage> {
     has_opened = has_opened or is_opening
     if not has_opened { continue }
 
-    // Where the drift is unknown, the slope says where to look for the next passage's.
-    latest = drift else (latest + whole_cents(slope * F64(end - start)))
+    trail = if drift is some(cents) { Trail.at(cents) } else { trail.past(sung, slope, memories) }
     kept = if is_opening or look == :first { sung[..] } else { anchored(sung, memories, drift) }
     for voice, notes in parts_of(kept) {
-      for note in notes { memories[voice].add(note - latest, bell) }
+      for note in notes { memories[voice].add(note - trail.slid_on, bell) }
     }
   }
 
   passages
 }
 
+// Where to look for the next passage's drift. All three are the last drift that's known, until
+// there's a passage with none. Then the choir has `slid_on` at its slope, or else it has `waited`,
+// and only slid while it sang. `soloist` is where a voice that sang alone was last heard.
+type Trail { slid_on: Int, waited: Int, soloist: Int }
+
+fn Trail.at(drift: Int) -> Trail { Trail { slid_on: drift, waited: drift, soloist: drift } }
+
+// Goes on past a passage whose drift is unknown.
+fn Trail.past(self, sung: [Notes], slope: F64, memories: [Memory]) -> Trail {
+  resting = sung.filter(notes => notes.count(note => note is not none) < 2)
+  heard = votes_near(@soloist, parts_of(resting), memories).filter_map(vote => vote)
+  Trail {
+    slid_on: @slid_on + whole_cents(slope * F64(sung.size)),
+    waited: @waited + whole_cents(slope * F64(sung.size - resting.size)),
+    soloist: heard.first() else @soloist,
+  }
+}
+
+// A passage's drift. `slide` is how far the choir is expected to move in one passage.
+//
+// After a rest there are two places to look, and both match if they're a whole step apart. The
+// nearer the choir is to where it stopped, the more it takes to believe that it slid on.
+fn drift_along(trail: Trail, slide: Int, parts: [List<Int>], memories: [Memory]) -> Int? {
+  waited = shared_drift(votes_near(trail.waited, parts, memories), trail.waited)
+  if trail.slid_on == trail.waited { return waited }
+  slid_on =
+    shared_drift(votes_near(trail.slid_on, parts, memories), trail.slid_on) else return waited
+
+  // It may come in at the very pitch of its last passage, or where its next one would have been.
+  if_waited = waited else trail.waited
+  moved = if_waited - trail.waited
+  missed_by = max(moved - max(slide, 0), min(slide, 0) - moved)
+  seems_in_place = missed_by <= same_pitch_cents
+    and (trail.soloist - slid_on).abs() > max_small_move
+    and not is_between_notes(if_waited, parts, memories)
+
+  has_slid_on = if seems_in_place {
+    // A tune can go on to new notes, which are its old ones but for a step. They prove nothing.
+    odds_from_known_notes(slid_on, if_waited, parts, memories) >= overwhelming_odds
+  } else {
+    odds = odds_at(slid_on, parts, memories) / odds_at(if_waited, parts, memories)
+    odds >= if missed_by <= max_small_move { clear_odds } else { 1.0 / clear_odds }
+  }
+
+  if has_slid_on { slid_on } else { waited }
+}
+
+fn votes_near(drift: Int, parts: [List<Int>], memories: [Memory]) -> List<Int?> {
+  List.filled_by(parts.size, voice => memories[voice].best_shift(parts[voice], drift))
+}
+
+// True if most of these notes are close beside known ones, and no voice has sung them.
+fn is_between_notes(shift: Int, parts: [List<Int>], memories: [Memory]) -> Bool {
+  notes = parts.flat_map(part => part.map(note => note - shift))
+  between = notes.count(note => {
+    not memories.any(it => it.knows(note)) and memories.any(it => it.odds_of(note) < 1.0)
+  })
+
+  2 * between > notes.size
+}
+
+// The odds for one shift against another, from just the notes that are near known ones at both.
+fn odds_from_known_notes(shift: Int, other: Int, parts: [List<Int>], memories: [Memory]) -> F64 {
+  var odds = 1.0
+  for voice, notes in parts {
+    for note in notes {
+      here = memories[voice].closeness(note - shift) else continue
+      there = memories[voice].closeness(note - other) else continue
+      odds *= here / there
+    }
+  }
+
+  odds
+}
+
 fn match_at(drift: Int?, parts: [List<Int>], memories: [Memory]) -> Match {
   shift = drift else return :doubtful
+  if odds_at(shift, parts, memories) >= clear_odds { :clear } else { :doubtful }
+}
+
+// How many times as likely these notes are to be known ones as to be from anywhere nearby.
+fn odds_at(shift: Int, parts: [List<Int>], memories: [Memory]) -> F64 {
   var odds = 1.0
   for voice, notes in parts {
     for note in notes { odds *= memories[voice].odds_of(note - shift) }
   }
 
-  if odds >= clear_odds { :clear } else { :doubtful }
+  odds
 }
 
 // The chords that a passage's drift is known to hold for: those from the first to the last in which
@@ -247,6 +332,16 @@ fn Memory.knows(self, note: Int) -> Bool { @familiarity(note) >= min_familiarity
 fn Memory.odds_of(self, note: Int) -> F64 {
   around = nearby_cents.sum(cents => @familiarity(note + cents)) / F64(nearby_cents.size)
   (min_familiarity + @familiarity(note)) / (min_familiarity + around)
+}
+
+// How well a note is in tune with a known one, however seldom that was sung. It's 1 for a perfect
+// match, and none if there's no known note within reach.
+fn Memory.closeness(self, note: Int) -> F64? {
+  if @familiarity(note) == 0.0 { return none }
+
+  var highest = 0.0
+  for pitch in note - note_reach..=note + note_reach { highest = max(highest, @familiarity(pitch)) }
+  @familiarity(note) / highest
 }
 
 // How well a shift explains these notes as known ones. It's a product, since in a sum the voice's
