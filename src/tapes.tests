@@ -75,6 +75,30 @@ test "a copy of a whole file is refused, however the two are marked" with scenar
   })
 }
 
+const lile = "Lile,200,244.8,;,210,257.3,;,220,269.1,;,230,281.7,"
+const lile_ending = ",190,232.5,;,180,220.4,;,170,208.0,"
+
+test "a song is a copy though only the tape marks its change of key" with scenarios {
+  tape = file_of("piece,bass,middle,top;Odoia,150,,225;{lile};lower{lile_ending}")
+  song = """
+    bass,middle,top;200,244.8,;210,257.3,;220,269.1,;230,281.7,;190,232.5,;180,220.4,;170,208.0,
+    """
+
+  with_files([("tape.csv", tape), ("lile.csv", file_of(song))], () => {
+    expect run_command("tape.csv lile.csv")
+      == refusal("lile.csv has the same frequencies as tape.csv from line 3 (Lile)")
+  })
+}
+
+test "a song is a copy though only its own file marks its change of key" with scenarios {
+  tape = file_of("piece,bass,middle,top;Odoia,150,,225;{lile};{lile_ending}")
+  song = file_of("piece,bass,middle,top;{lile};lower{lile_ending}")
+  with_files([("tape.csv", tape), ("lile.csv", song)], () => {
+    expect run_command("lile.csv tape.csv")
+      == refusal("tape.csv from line 3 (Lile) has the same frequencies as lile.csv")
+  })
+}
+
 test "pieces with no usable interval are never copies" with scenarios {
   tape = file_of("piece,bass,middle,top;a,,,;b,200,245,300;c,,,;d,,245,;e,,245,")
   with_files([("tape", tape)], () => {
