@@ -1,9 +1,8 @@
 # Notes
 
 ## Open questions about the spec
-1. Should a piece that's a copy of another piece, or of a file, be refused? For now it is, even
-   within one file, by rule 8 and since the cut files would be. So marking pieces can get a file
-   refused that was read before, which is the one exception to rule 15.
+1. Is a song a copy if it's on two tapes, and each marks a different change of key in it? For now it
+   isn't, and counts twice. Neither is a whole file or piece, so both are taken for excerpts.
 
 ## Rules that must always hold
 1. Every usable interval is in exactly one cluster, or is listed as unassigned.
@@ -16,7 +15,8 @@
    habits than have a stricter test.
 6. An example chord is one from my recordings, and has the interval that it's an example of.
 7. A measurement that can't be read is pointed out to me, and never guessed at or skipped.
-8. A copy of a performance never adds to a cluster's examples.
+8. A copy of a performance never adds to a cluster's examples. Marking a change of key in just one
+   copy of a song never makes it count twice.
 9. Every move of more than 30 cents in a recording's known drift is pointed out in the report, and
    no other is.
 10. No frequency outside 20 to 5,000 hertz is ever used, and none inside is refused for its size.
@@ -27,7 +27,7 @@
 13. Moving all of a rehearsal chord's pitches by the same amount changes no verdict, nor which voice
     is named.
 14. A piece's drift depends on its own rows alone.
-15. Marking pieces changes no interval, cluster or verdict.
+15. Marking pieces changes no interval, cluster or verdict, though it can show up a copy.
 16. Two habits have a valley between them, and adding a well-separated habit loses no other. Both
     are judged from the evidence, so README.md gives the rates at which luck gets in the way.
 17. If the choir resumes where it stopped, no solo or rest puts its drift a step out (README.md says
@@ -50,6 +50,10 @@
   pieces, which the refusal names as SHARED DRIFT does. A file or a piece with no usable interval is
   never a copy. All of that is done for the old recordings first, and then for the rehearsals among
   themselves.
+- A file or a piece that repeats several pieces in a row is refused only if nothing else is, and in
+  the old recordings first. The later one is named first, and of several, the one that starts first.
+  A row of pieces is named by the first in which anyone sings, or by its file if nobody sings in the
+  rest of that.
 - Spaces around a piece's name don't count, even non-breaking ones.
 - An interval is usable if both of its voices were measured, so a chord with one silent voice still
   gives one.

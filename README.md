@@ -91,7 +91,9 @@ used before. Spaces around a name don't count, but case does.
 Each piece is a performance of its own, just as if you'd cut the file there, and counts as a
 recording. It has its own opening, drift and large moves, and "isn't stable" follows it from its own
 start to its own end. So a piece that's a copy of another piece, or of a file with one song, is
-refused too. Otherwise marks change no interval, cluster or verdict. A rehearsal can have pieces.
+refused too, even within one file. So is a whole file or piece that repeats several whole pieces in
+a row, as when a change of key is marked in just one copy of a song. Otherwise marks change no
+interval, cluster or verdict. A rehearsal can have pieces.
 
 **Mark a change of key as a new piece.** examples/key_change_marked.csv is the song above that drops
 by 120 cents, with `lower key` written on line 34. The false rise is gone:
@@ -224,9 +226,8 @@ stable. An interval that changes at one stroke, or goes away and comes back, sho
 one wide one, with no mark. A long slide can be cut into two or three habits.
 
 **Only a whole, exact copy is found.** An excerpt, or a file that differs in even one frequency, is
-taken for another performance, and its examples count again. Files are compared with files, and
-pieces with pieces, so a song that's on a tape and in another file is only found if it's one whole
-piece in both.
+taken for another performance, and its examples count again. A song that's given twice is only found
+if it's a whole file or one whole piece in one place, and starts and ends with a piece in the other.
 
 Each row counts as fresh evidence, so don't give it every frame of a held chord. Measurements in
 steps much coarser than 10 cents can show up as clusters of their own.
@@ -280,7 +281,8 @@ Of files and pieces:
   interval. That they change no cluster or verdict is only tested.
 - Each piece's drift is worked out from its own chords alone.
 - A file that exactly copies another whole file is refused, and so is a piece that copies another
-  whole piece. Nothing else is refused as a copy. Rehearsals are only checked against each other.
+  whole piece. So is either one that has just the chords of several whole pieces in a row elsewhere.
+  Nothing else is refused as a copy. Rehearsals are only checked against each other.
 
 The tests use made-up singing whose true tuning is known, and no real recordings. REVIEWS.md has
 cases in which the statistics were found to go wrong.
@@ -293,6 +295,7 @@ cases in which the statistics were found to go wrong.
 - test/false_alarms.py counts the built program's false marks and false habits.
 - src/feedback.tests has whole comparisons, and test/comparison.py checks 150 random ones against a
   plain model. slow/long_comparison.sh, which is run by hand, does that for one of 300,000 chords.
+- src/runs.tests checks which copy is named, and how, against a plain model.
 - test/pieces.py compares 30 random tapes, and one of 300,000 chords, with the same tapes cut into
   files, and with no marks.
 

@@ -74,9 +74,9 @@ pub fn find_first(recordings: [Recording]) -> Repeat? {
 
 // A float can't be a key, so this has the bits of each voice's frequency. A pitch wouldn't do,
 // since two frequencies can be rounded to the same one.
-type ChordKey = [u64?; 3]
+pub type ChordKey = [u64?; 3]
 
-fn key_of(recording: Recording) -> List<ChordKey> {
+pub fn key_of(recording: Recording) -> List<ChordKey> {
   recording.chords.filter(is_sung).map(chord => chord_key(chord))
 }
 

@@ -14,6 +14,7 @@ import ./mixture
 import ./pieces
 import ./recording { Recording }
 import ./report
+import ./runs
 import ./standard { Tolerance }
 
 const default_tolerance: Tolerance = 25
@@ -72,9 +73,19 @@ fn refuse_copies(recordings: [Recording]) {
   claim succeeds == copies.has_no_copy(recordings)
 
   found = copies.find_first(recordings) else return
-  later = recordings[found.later].title()
-  earlier = recordings[found.earlier].title()
-  fail Failure.bad_input("{later} has the same frequencies as {earlier}")
+  fail copy_refusal(recordings[found.later].title(), recordings[found.earlier].title())
+}
+
+fn refuse_repeated_runs(recordings: [Recording]) {
+  claim succeeds == runs.has_no_repeat(runs.pieces_of(recordings))
+
+  sung = runs.pieces_of(recordings)
+  found = runs.find_first(sung) else return
+  fail copy_refusal(found.later.title(sung), found.earlier.title(sung))
+}
+
+fn copy_refusal(later: Str, earlier: Str) -> Failure {
+  :bad_input("{later} has the same frequencies as {earlier}")
 }
 
 // The old recordings are one group, and the rehearsals are another. A file may be in both.
@@ -86,12 +97,17 @@ fn read_group(files: [cli.File]) -> List<Recording> {
 
   // No file is left out, and none is a copy of another, however the two are marked.
   claim before pieces.cut_all(whole) { whole.size == files.size and copies.has_no_copy(whole) }
+  claim before pieces.cut_all(whole) {
+    every at, file in whole { file.file_number == at }
+  }
+
   claim if succeeds {
     any pieces.cut_all returned cut { identical(result, cut) }
   }
 
   refuse_repeats(files)
-  whole_files = files.map(file => read_recording(file))
+  whole_files =
+    List.filled_by(files.size, at => Recording { ..read_recording(files[at]), file_number: at })
   refuse_copies(whole_files)
   recordings = pieces.cut_all(whole_files)
   refuse_copies(recordings)
@@ -148,6 +164,10 @@ fn run(options: Options) {
 
   recordings = read_group(options.files)
   rehearsals = read_group(options.compare)
+
+  // Any other refusal comes before these, even a rehearsal's.
+  refuse_repeated_runs(recordings)
+  refuse_repeated_runs(rehearsals)
   found = Findings.of(recordings, options.min_examples, options.max_spread)
   output = if options.compare.is_empty() {
     if options.list { listing.write(found) } else { report.write(found) }

@@ -22,7 +22,10 @@ pub fn cut_all(take files: List<Recording>) -> List<Recording> {
 // Returns the pieces in the order sung, or just the file if it doesn't have several.
 fn cut(take file: Recording) -> List<Recording> {
   claim identical(chords_of(result), (old file).chords)
-  claim every piece in result { piece.name == (old file).name }
+  claim every piece in result {
+    piece.name == (old file).name and piece.file_number == (old file).file_number
+  }
+
   claim if result.size < 2 {
     identical(result, [old file])
   } else {
@@ -51,5 +54,5 @@ fn cut(take file: Recording) -> List<Recording> {
 }
 
 fn piece_of(file: Recording, chords: [Chord]) -> Recording {
-  Recording { name: file.name, chords, is_piece: true }
+  Recording { name: file.name, file_number: file.file_number, chords, is_piece: true }
 }

@@ -11,8 +11,14 @@ pub data Note { hertz: Hertz, pitch: Pitch }
 // `piece` is the name in the chord's own row, which is often empty.
 pub data Chord { line: Size, label: Text, piece: Text = "", notes: [Note?; 3] }
 
-// A whole file, or with `is_piece`, one of its several pieces. `name` is the file's either way.
-pub data Recording { name: Text, chords: List<Chord>, is_piece: Bool = false }
+// A whole file, or with `is_piece`, one of its several pieces. `name` is the file's either way, and
+// so is `file_number`, which tells apart two files whose names print alike.
+pub data Recording {
+  name: Text,
+  file_number: Size = 0,
+  chords: List<Chord>,
+  is_piece: Bool = false,
+}
 
 // What tells a recording from the others. It isn't yet safe to print.
 pub fn Recording.title(self) -> Text {

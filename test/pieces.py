@@ -109,3 +109,10 @@ for line in [r"isn't stable: \S+ in tape.csv from", "Large moves", r"from line 2
 
 printed = check(write_tape([3000] * 100, rng), as_recordings)
 assert printed.startswith("Read 300,000 chords in 100 recordings.")
+
+# On a tape of 300,000 chords in 60,000 pieces, a song that's marked in three is still found.
+rows = [f"{at // 5},{100 + at / 1000},500," for at in range(300_000)]
+write("tape.csv", "piece,bass,middle,top", rows)
+write("song.csv", "take,bass,middle,top", rows[200_000:200_015])
+refused = subprocess.run([os.environ["PROGRAM"], "tape.csv", "song.csv"], capture_output=True, timeout=60)
+assert refused.stderr.endswith(b"song.csv has the same frequencies as tape.csv from line 200002 (40000)\n")
