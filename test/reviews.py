@@ -56,3 +56,15 @@ for chords, fall, rest in [(32, 60, 72), (32, 60, 48), (48, 50, 96)]:
         report = report_on(resting(seed, chords, fall, rest, [[1], []][seed % 2]))
         drift = int(re.search(r"^s.csv: (\S+) by line", report, re.M)[1])
         assert abs(drift + fall * (2 - 8 / chords)) <= 16 and "Unknown from" not in report, report
+
+
+def ends(seed, change):
+    """An octave in the first and last 20 of 200 chords, which widens steadily through the song."""
+    rng = random.Random(seed)
+    for at in range(200):
+        size = 1200 + change * at / 200 if at < 20 or at >= 180 else 700
+        yield f"110,,{110 * 2 ** ((size + rng.gauss(0, 5)) / 1200):.2f}"
+
+
+assert "Habit 2 isn't stable: it widens by about 20 cents" in report_on(ends(1, 20))
+assert "isn't stable" not in report_on(ends(1, 8))
