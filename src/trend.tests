@@ -51,6 +51,62 @@ test "a slide is found in any voice, whatever the other voices and recordings do
   expect change_in(thirds, recordings) is not none
 }
 
+const song_chords = 200
+
+fn silent_songs(count: Size) -> List<Recording> {
+  List.filled(count, Recording.parse("song", "bass,middle,top\n{",,\n".repeat(song_chords)}"))
+}
+
+// The chords that have an interval, which come in a few drawn stretches of a song.
+fn drawn_chords(edit rng: Rng) -> List<Int> {
+  var chords = Set<Int>()
+  for _ in 0..rng.between(1, 3) {
+    size = rng.between(15, 80)
+    start = rng.below(song_chords - size)
+    for chord in start..start + size { chords.add(chord) }
+  }
+
+  chords.keys().sorted()
+}
+
+// A third that widens steadily by `cents`, from the start of the first chord to the end of the
+// last.
+fn widening_third(
+  within: Part,
+  chords: [Int],
+  cents: F64,
+  error: F64,
+  edit rng: Rng,
+) -> List<Interval> {
+  chords.map(chord => {
+    time = F64(chord - chords[0]) / F64(chords[chords.size - 1] + 1 - chords[0])
+    Interval {
+      place: Place { recording: within.recording else 0, chord },
+      pair: within.pair else :bass_middle,
+      size: synthetic.millicents(350.0 + cents * (time - 0.5) + error * rng.normal()),
+    }
+  })
+}
+
+test "a change is the straight line's, from first to last, wherever the interval is heard" {
+  var rng = random.new(each(0..100)), members = List<Interval>()
+  cents = each(-45.0, 9.5, 10.5, 20.0)
+  songs = rng.between(1, 3)
+  for recording in 0..songs {
+    for pair in Pair.all[..rng.between(1, 2)] {
+      chords = drawn_chords(edit rng)
+      members.append(widening_third(Part { pair, recording }, chords, cents, error: 0.0, edit rng))
+    }
+  }
+
+  found = change_in(members, silent_songs(songs))
+  if cents.abs() < 10.0 {
+    expect found is none
+  } else {
+    expect found is some(change) and change.within == Part {} and change.cents.is_near(cents, 0.01)
+  }
+}
+
 // Ways of singing a third that never really changes.
 table Steady    | recordings: Size | chords: Size {
   fewest        | 1                | 14
@@ -60,12 +116,15 @@ table Steady    | recordings: Size | chords: Size {
   loose_opening | 1                | 24
   fragments     | 8                | 3
   many_parts    | 2                | 16
+  lopsided      | 1                | 60
 }
 
 fn Steady.draw(self, edit rng: Rng) -> List<Interval> {
   var members = List<Interval>()
   for recording in 0..@recordings {
     for chord in 0..@chords {
+      if self == :lopsided and 14 <= chord < 58 { continue }
+
       place = Place { recording, chord }
       spread = if self != :loose_opening { 18.0 } else if chord < 4 { 25.0 } else { 8.0 }
       size = synthetic.millicents(350.0 + spread * rng.normal())
