@@ -75,6 +75,9 @@
   with under one chance in 1,000 of that being luck. That takes at least 14 chords. The chance is
   for each habit, and supposes that one chord's error doesn't carry over to the next. A change
   in just one pair of voices, or one recording, counts too, and the report names the largest.
+- A change is that of the best straight line, from the start of the first chord with the interval to
+  the end of the last. For several recordings or pairs of voices it's an average of theirs, in which
+  one that's sung more often, or nearer to both ends, counts for more.
 - An interval that changes at one stroke needs no mark, since a song's sections may use different
   chords.
 - Drift is in whole cents, from the average pitch of the opening passage, and a chord has its

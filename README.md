@@ -291,7 +291,7 @@ cases in which the statistics were found to go wrong.
 - src/drift.tests tries slides and jumps, an uneven scale, duets, solos, notes off by 20 cents, and
   aimless singing.
 - src/report.tests checks the line of large moves in songs that move and rest at random.
-- src/trend.tests counts false marks of "not stable" in 40,000 recordings of each of seven kinds.
+- src/trend.tests counts false marks of "not stable" in 40,000 recordings of each of eight kinds.
 - test/false_alarms.py counts the built program's false marks and false habits.
 - src/feedback.tests has whole comparisons, and test/comparison.py checks 150 random ones against a
   plain model. slow/long_comparison.sh, which is run by hand, does that for one of 300,000 chords.

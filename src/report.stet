@@ -74,7 +74,7 @@ fn habits_section(found: Tuning) -> Text {
 pub fn unstable_habits_text(found: Findings) -> Text {
   var text = ""
   for at, habit in found.tuning.habits {
-    change = trend.change_in(habit.members, found.sung.recordings) else continue
+    change = trend.change_in(habit.members) else continue
     verb = if change.cents > 0.0 { "widens" } else { "narrows" }
     subject = part_text(change.within, found.sung.recordings)
     text.add("Habit {at + 1} isn't stable: {subject} {verb} ")

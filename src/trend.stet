@@ -3,7 +3,6 @@
 import ./intervals { Interval, Pair, Place }
 import ./libm { Libm }
 import ./pitch
-import ./recording { Recording }
 
 // A trend is reported if it's unlikely to be chance, and large enough to hear. The director is
 // promised under one in 1,000. These add up to less than that, since a chance is only an estimate.
@@ -14,18 +13,19 @@ const min_change_cents = 10.0
 // Fewer degrees of freedom say too little about how loosely the interval is sung.
 const min_freedom = 12
 
-// `time` is the fraction of its performance that had gone by.
+// `time` goes from 0 to 1 over the chords in which its pair of voices sings the interval.
 type Point { place: Place, time: F64, cents: F64 }
 
 // Some of a habit's intervals. None stands for every pair of voices, or every recording.
 pub data Part { pair: Pair? = none, recording: Size? = none }
 
-// `cents` is how much the part widens by over the time that it's heard.
+// `cents` is how much the part widens by, from the start of its first chord to the end of its last.
+// For several pairs of voices or recordings, it's an average of theirs, weighted by the evidence.
 pub data Change { within: Part, cents: F64 }
 
 // The change in these intervals as a whole, or else the largest in any part, or none if steady.
-pub fn change_in(members: [Interval], recordings: [Recording]) -> Change? {
-  if widening_of(members, recordings, max_chance_for_whole) is some(cents) {
+pub fn change_in(members: [Interval]) -> Change? {
+  if widening_of(members, max_chance_for_whole) is some(cents) {
     return Change { within: Part {}, cents }
   }
 
@@ -33,7 +33,7 @@ pub fn change_in(members: [Interval], recordings: [Recording]) -> Change? {
   // loses. They share one chance, so that many parts raise no more false alarms than a few.
   parts = parts_of(members)
   changes = parts.filter_map((within, sung) => {
-    cents = try widening_of(sung, recordings, max_chance_for_parts / F64(parts.size))
+    cents = try widening_of(sung, max_chance_for_parts / F64(parts.size))
     Change { within, cents }
   })
 
@@ -54,30 +54,40 @@ fn parts_of(members: [Interval]) -> Map<Part, List<Interval>> {
 }
 
 // How many cents these intervals widen by together, or none if that's small or could be chance.
-fn widening_of(members: [Interval], recordings: [Recording], max_chance: F64) -> F64? {
+fn widening_of(members: [Interval], max_chance: F64) -> F64? {
   // Each pair of voices in each recording is compared only with itself, so that singers who merely
   // differ don't look like a trend.
-  var series = Map<(Size, Pair), List<Point>>()
-  for member in members {
-    place = member.place
-    time = F64(place.chord) / F64(recordings[place.recording].chords.size)
-    point = Point { place, time, cents: pitch.in_cents(member.size) }
-    series.get_or_insert((place.recording, member.pair), []).push(point)
-  }
-
-  points = one_for_each_chord(series.values().flat_map(each_series => centered(each_series)))
+  series = members.group_by(member => (member.place.recording, member.pair)).values()
+  every_point = series.flat_map(sung => centered(points_of(sung)))
+  points = one_for_each_chord(every_point)
   freedom = points.size - series.size - 1
   if freedom < min_freedom { return none }
 
-  time_squares = points.sum(point => point.time.powi(2))
-  slope = points.sum(point => point.time * point.cents) / time_squares
-
-  // Evenly spaced times cover the square root of 12 standard deviations.
-  change = slope * (12.0 * time_squares / F64(points.size)).sqrt()
+  change = slope_of(every_point)
   if change.abs() < min_change_cents { return none }
 
+  slope = slope_of(points)
   chance = chance_beyond(slope / slope_error(points, slope, freedom), freedom)
   if chance < max_chance { change } else { none }
+}
+
+// `sung` is one pair of voices in one recording.
+fn points_of(sung: [Interval]) -> List<Point> {
+  chords = sung.map(it => it.place.chord).sorted()
+  first = chords[0]
+  span = chords[chords.size - 1] + 1 - first
+  sung.map(it => {
+    Point {
+      place: it.place,
+      time: F64(it.place.chord - first) / F64(span),
+      cents: pitch.in_cents(it.size),
+    }
+  })
+}
+
+// The slope of the best straight line through points that have been centered.
+fn slope_of(points: [Point]) -> F64 {
+  points.sum(point => point.time * point.cents) / points.sum(point => point.time.powi(2))
 }
 
 // It has the first point's place.

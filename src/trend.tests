@@ -1,4 +1,5 @@
 import random { Rng }
+import ./recording { Recording }
 import ./synthetic
 
 // The change in the bass-top fifth, if the top voice is bent by some cents at each position.
@@ -6,7 +7,7 @@ fn change_with(seed: Int, chords: Size, error: F64, bend: fn(F64) -> F64) -> F64
   rows = synthetic.song(seed, chords, 1200.0 / 7.0, error)
   bent = synthetic.bent(rows, (position, voice) => if voice == 2 { bend(position) } else { 0.0 })
   recordings = [Recording.parse("song", synthetic.as_table(bent))]
-  change_in(intervals.find_all(recordings).filter(it => it.pair == :bass_top), recordings)?.cents
+  change_in(intervals.find_all(recordings).filter(it => it.pair == :bass_top))?.cents
 }
 
 test "a steady interval has no trend, however loosely it's sung" {
@@ -28,7 +29,7 @@ test "a change that's too small to hear, or has too few examples, isn't a trend"
 test "two pairs of voices that differ, one early and one late, aren't a trend" {
   rows = "200,243,\n".repeat(20) + ",200,247\n".repeat(20)
   recordings = [Recording.parse("song", "bass,middle,top\n{rows}")]
-  expect change_in(intervals.find_all(recordings), recordings) is none
+  expect change_in(intervals.find_all(recordings)) is none
 }
 
 // How far a voice slides in each of the recordings that share a habit.
@@ -48,14 +49,10 @@ test "a slide is found in any voice, whatever the other voices and recordings do
   })
 
   thirds = intervals.find_all(recordings).filter(it => it.pair != :bass_top)
-  expect change_in(thirds, recordings) is not none
+  expect change_in(thirds) is not none
 }
 
 const song_chords = 200
-
-fn silent_songs(count: Size) -> List<Recording> {
-  List.filled(count, Recording.parse("song", "bass,middle,top\n{",,\n".repeat(song_chords)}"))
-}
 
 // The chords that have an interval, which come in a few drawn stretches of a song.
 fn drawn_chords(edit rng: Rng) -> List<Int> {
@@ -99,7 +96,7 @@ test "a change is the straight line's, from first to last, wherever the interval
     }
   }
 
-  found = change_in(members, silent_songs(songs))
+  found = change_in(members)
   if cents.abs() < 10.0 {
     expect found is none
   } else {
@@ -147,11 +144,9 @@ fn Steady.draw(self, edit rng: Rng) -> List<Interval> {
 test "a steady interval is taken for a trend less than once in 1,000 times" {
   set_time_limit(120s)
   steady = each(Steady.all)
-  song = Recording.parse("song", "bass,middle,top\n{",,\n".repeat(steady.chords)}")
-  recordings = List.filled(steady.recordings, song)
   var rng = random.new(1), false_alarms = 0
   for _ in 0..40_000 {
-    if change_in(steady.draw(edit rng), recordings) is not none { false_alarms += 1 }
+    if change_in(steady.draw(edit rng)) is not none { false_alarms += 1 }
   }
 
   expect false_alarms < 40
