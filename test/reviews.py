@@ -68,3 +68,18 @@ def ends(seed, change):
 
 assert "Habit 2 isn't stable: it widens by about 20 cents" in report_on(ends(1, 20))
 assert "isn't stable" not in report_on(ends(1, 8))
+
+
+def tape(songs):
+    """Only the third song's fifth widens, by 50 cents."""
+    rng = random.Random(1)
+    for song in range(songs):
+        for at in range(100):
+            fifth = 700 + rng.gauss(0, 8) + (at / 2 - 25 if song == 2 else 0)
+            bass = 110 * 2 ** (rng.randrange(5) / 7)
+            yield f"song {song + 1},{bass:.2f},,{bass * 2 ** (fifth / 1200):.2f}"
+
+
+for songs in [3, 4, 5]:
+    report = report_on(tape(songs), "piece,bass,middle,top")
+    assert "bass-top in s.csv from line 202 (song 3) widens by about 45 cents" in report, report
