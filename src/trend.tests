@@ -104,6 +104,72 @@ test "a change is the straight line's, from first to last, wherever the interval
   }
 }
 
+// Each pair's third in each song, of 60 to 200 chords, which widens by `cents` of that part.
+fn drawn_thirds(songs: Int, pairs: Int, edit rng: Rng, cents: fn(Part) -> F64) -> List<Interval> {
+  var members = List<Interval>()
+  for recording in 0..songs {
+    chords = List.filled_by(rng.between(60, 200), chord => chord)
+    for pair in Pair.all[..pairs] {
+      part = Part { pair, recording }
+      members.append(widening_third(part, chords, cents(part), error: 5.0, edit rng))
+    }
+  }
+
+  members
+}
+
+fn is_change(found: Change?, within: Part, cents: F64) -> Bool {
+  found is some(change) and change.within == within and change.cents.is_near(cents, 9.0)
+}
+
+test "a change is put down to just the song or the voices that make it, at its own size" {
+  var rng = random.new(each(0..200))
+  songs = rng.between(2, 6)
+  pairs = rng.between(1, 3)
+  cents = (25.0 + 50.0 * rng.float()) * if rng.chance(0.5) { 1.0 } else { -1.0 }
+  one = Part { pair: Pair.all[rng.below(pairs)], recording: rng.below(songs) }
+
+  in_one = drawn_thirds(songs, pairs, edit rng, part => if part == one { cents } else { 0.0 })
+  expect is_change(change_in(in_one), one, cents)
+
+  in_song = drawn_thirds(songs, pairs, edit rng, it => if it.recording == one.recording {
+    cents
+  } else {
+    0.0
+  })
+
+  found = change_in(in_song)
+  expect found?.within.pair is some(pair) and is_change(found, Part { ..one, pair }, cents)
+
+  in_pair =
+    drawn_thirds(songs, pairs, edit rng, it => if it.pair == one.pair { cents } else { 0.0 })
+  expect is_change(
+    change_in(in_pair),
+    if pairs > 1 { Part { pair: one.pair } } else { Part {} },
+    cents,
+  )
+
+  expect is_change(change_in(drawn_thirds(songs, pairs, edit rng, _ => cents)), Part {}, cents)
+}
+
+test "a slight change that all the songs share is seldom put down to one" {
+  songs = each(2, 3, 8)
+  var rng = random.new(1), marked = 0, named = 0
+  for _ in 0..500 {
+    var members = List<Interval>()
+    for recording in 0..songs {
+      chords = List.filled_by(rng.between(8, 60), chord => chord)
+      members.append(widening_third(Part { recording }, chords, 20.0, error: 10.0, edit rng))
+    }
+
+    change = change_in(members) else continue
+    marked += 1
+    if change.within != (Part {}) { named += 1 }
+  }
+
+  expect marked >= 250 and 20 * named <= marked
+}
+
 // Ways of singing a third that never really changes.
 table Steady    | recordings: Size | chords: Size {
   fewest        | 1                | 14
