@@ -74,7 +74,11 @@
 - A habit is marked as not stable if it widens or narrows by at least 10 cents during performances,
   with under one chance in 1,000 of that being luck. That takes at least 14 chords. The chance is
   for each habit, and supposes that one chord's error doesn't carry over to the next. A change
-  in just one pair of voices, or one recording, counts too, and the report names the largest.
+  in just one pair of voices, or one recording, counts too.
+- If one recording or one pair of voices changes and the others are steady, it's named, with its own
+  change. If up to half of them do, the largest is. A recording is named with the pair that changes
+  most in it. A change is "it" if most of them share it, or if the others have too few chords to
+  tell.
 - A change is that of the best straight line, from the start of the first chord with the interval to
   the end of the last. For several recordings or pairs of voices it's an average of theirs, in which
   one that's sung more often, or nearer to both ends, counts for more.

@@ -13,6 +13,16 @@ const min_change_cents = 10.0
 // Fewer degrees of freedom say too little about how loosely the interval is sung.
 const min_freedom = 12
 
+// Once a habit is known to change, it takes less to tell where, since that raises no false alarm.
+const max_chance_for_tracing = 0.005
+const min_freedom_for_tracing = 4
+
+// Misfits are squared standard errors. One that's less by this much is about seven times as likely.
+const clear_misfit = 4.0
+
+// Intervals that never vary have no error at all, and nothing can be divided by that.
+const min_error_cents = 1.0
+
 // `time` goes from 0 to 1 over the chords in which its pair of voices sings the interval.
 type Point { place: Place, time: F64, cents: F64 }
 
@@ -25,19 +35,93 @@ pub data Change { within: Part, cents: F64 }
 
 // The change in these intervals as a whole, or else the largest in any part, or none if steady.
 pub fn change_in(members: [Interval]) -> Change? {
-  if widening_of(members, max_chance_for_whole) is some(cents) {
-    return Change { within: Part {}, cents }
+  if trend_of(members, max_chance_for_whole) is some(line) {
+    return traced(Change { within: Part {}, cents: line.cents }, members)
   }
 
   // Parts can hide each other, as when the middle voice rises and one third gains what the other
   // loses. They share one chance, so that many parts raise no more false alarms than a few.
   parts = parts_of(members)
   changes = parts.filter_map((within, sung) => {
-    cents = try widening_of(sung, max_chance_for_parts / F64(parts.size))
-    Change { within, cents }
+    line = try trend_of(sung, max_chance_for_parts / F64(parts.size))
+    Change { within, cents: line.cents }
   })
 
-  changes.max_by(change => change.cents.abs())
+  // If a pair of voices changes across the recordings, that stands for its change in each.
+  across = changes.filter(change => change.within.recording is none)
+  others = changes.filter(change => not across.any(it => it.within.pair == change.within.pair))
+  (across + others)
+    .map(change => traced(change, parts.get(change.within) else panic("it's one of the parts")))
+    .max_by(change => change.cents.abs())
+}
+
+// Narrows a change in these intervals down to the voices or the recording that make it, if the
+// others are steady.
+fn traced(change: Change, members: [Interval]) -> Change {
+  var sung = copy members, cents = change.cents
+  for division in Division.all {
+    (group, line) = changing_alone(sung, division, cents) else continue
+    sung = group
+    cents = line.cents
+  }
+
+  if sung.size == members.size and change.within == (Part {}) { return change }
+
+  recording = sung[0].place.recording
+  if sung.any(it => it.place.recording != recording) {
+    return Change { within: Part { pair: sung[0].pair }, cents }
+  }
+
+  // A recording is named with one pair of its voices.
+  (group, line) = clearest(with_lines(sung, :by_pair)) else return change
+  Change { within: Part { pair: group[0].pair, recording }, cents: line.cents }
+}
+
+type Division = by_pair | by_recording | by_both
+
+fn Division.part_of(self, member: Interval) -> Part {
+  match self {
+    :by_pair => Part { pair: member.pair }
+    :by_recording => Part { recording: member.place.recording }
+    :by_both => Part { pair: member.pair, recording: member.place.recording }
+  }
+}
+
+// The groups that have enough chords for a line.
+fn with_lines(members: [Interval], division: Division) -> List<(List<Interval>, Line)> {
+  groups = members.group_by(member => division.part_of(member)).values()
+  groups.filter_map(group => Line.through(group).map(line => (group, line)))
+}
+
+// The one that changes most, leaving out as much as could well be luck.
+fn clearest(groups: [(List<Interval>, Line)]) -> (List<Interval>, Line)? {
+  groups.max_by(((_, line)) => line.cents.abs() - 2.0 * line.error)
+}
+
+// If no more than half of the groups change in the direction of `cents`, and the rest are steady,
+// returns the one that changes most.
+fn changing_alone(members: [Interval], division: Division, cents: F64) -> (List<Interval>, Line)? {
+  count = Set.of(members.map(member => division.part_of(member))).size
+  changing = with_lines(members, division).filter(((_, line)) => {
+    line.cents * cents > 0.0 and line.is_clear(max_chance_for_tracing / F64(count))
+  })
+
+  if changing.is_empty() or 2 * changing.size > count { return none }
+
+  parts = Set.of(changing.map(((group, _)) => division.part_of(group[0])))
+  theirs = try Line.through(members.filter(it => parts.has(division.part_of(it))))
+  rest = try Line.through(members.filter(it => not parts.has(division.part_of(it))))
+  if is_left_behind(rest, theirs) { clearest(changing) } else { none }
+}
+
+// True if it's clearly likelier that the rest doesn't change that way than that it changes as much.
+fn is_left_behind(rest: Line, changing: Line) -> Bool {
+  along = if changing.cents > 0.0 { rest.cents } else { -rest.cents }
+  rest_variance = max(rest.error, min_error_cents).powi(2)
+  misfit_if_steady = max(along, 0.0).powi(2) / rest_variance
+  misfit_if_shared =
+    (changing.cents - rest.cents).powi(2) / (rest_variance + changing.error.powi(2))
+  misfit_if_steady + clear_misfit < misfit_if_shared
 }
 
 // What each pair of voices sang in each recording, and in all of them if there are several.
@@ -53,22 +137,31 @@ fn parts_of(members: [Interval]) -> Map<Part, List<Interval>> {
   parts
 }
 
-// How many cents these intervals widen by together, or none if that's small or could be chance.
-fn widening_of(members: [Interval], max_chance: F64) -> F64? {
+// How these intervals widen together, or none if that's small or could be chance.
+fn trend_of(members: [Interval], max_chance: F64) -> Line? {
+  line = try Line.through(members)
+  if line.freedom >= min_freedom and line.is_clear(max_chance) { line } else { none }
+}
+
+// The best straight line through some intervals, which widens by `cents`. `slope` is much the same,
+// but counts each chord once, as its standard error does.
+type Line { cents: F64, slope: F64, error: F64, freedom: Int }
+
+fn Line.through(members: [Interval]) -> Line? {
   // Each pair of voices in each recording is compared only with itself, so that singers who merely
   // differ don't look like a trend.
-  series = members.group_by(member => (member.place.recording, member.pair)).values()
+  series = members.group_by(member => Division.by_both.part_of(member)).values()
   every_point = series.flat_map(sung => centered(points_of(sung)))
   points = one_for_each_chord(every_point)
   freedom = points.size - series.size - 1
-  if freedom < min_freedom { return none }
-
-  change = slope_of(every_point)
-  if change.abs() < min_change_cents { return none }
+  if freedom < min_freedom_for_tracing { return none }
 
   slope = slope_of(points)
-  chance = chance_beyond(slope / slope_error(points, slope, freedom), freedom)
-  if chance < max_chance { change } else { none }
+  Line { cents: slope_of(every_point), slope, error: slope_error(points, slope, freedom), freedom }
+}
+
+fn Line.is_clear(self, max_chance: F64) -> Bool {
+  @cents.abs() >= min_change_cents and chance_beyond(@slope / @error, @freedom) < max_chance
 }
 
 // `sung` is one pair of voices in one recording.
