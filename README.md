@@ -58,12 +58,15 @@ cents, so the piano's thirds are 300 and 400, and habit 2 is midway between them
       drift      0  -9  -15  -21  -35  -37  -52  -47  -67  -73
 
 Under each pair of voices are its own average, and how often it sang the interval. The report also
-lists any clusters with too few examples, and every unassigned interval.
+lists any clusters with too few examples, and every unassigned interval. A habit that steadily
+widens or narrows has an "isn't stable" line, which names the song or the voices if the others are
+steady.
 
 A move is large if a passage's drift is more than 30 cents from the last one that's known before it,
 even across unknown passages, and whether or not the table shows it. A line under the table gives
 each one, with the line at which the later passage starts. In examples/key_change.csv, which is also
-made up, a choir with steps of 171 cents drops by 120. Its notes fit a rise of about 50 just as well.
+made up, a choir with steps of 171 cents drops by 120. Its notes fit a rise of about 50 just as
+well.
 
     examples/key_change.csv: +50 by line 58. Known in 8 of 8 passages.
       from line  2  10  18  26   34   42   50   58
@@ -89,11 +92,11 @@ its cell is neither empty nor the current piece's name, even if nobody sings in 
 used before. Spaces around a name don't count, but case does.
 
 Each piece is a performance of its own, just as if you'd cut the file there, and counts as a
-recording. It has its own opening, drift and large moves, and "isn't stable" follows it from its own
-start to its own end. So a piece that's a copy of another piece, or of a file with one song, is
-refused too, even within one file. So is a whole file or piece that repeats several whole pieces in
-a row, as when a change of key is marked in just one copy of a song. Otherwise marks change no
-interval, cluster or verdict. A rehearsal can have pieces.
+recording. It has its own opening, drift and large moves, and "isn't stable" follows it apart from
+the others. So a piece that's a copy of another piece, or of a file with one song, is refused too,
+even within one file. So is a whole file or piece that repeats several whole pieces in a row, as
+when a change of key is marked in just one copy of a song. Otherwise marks change no interval,
+cluster or verdict. A rehearsal can have pieces.
 
 **Mark a change of key as a new piece.** examples/key_change_marked.csv is the song above that drops
 by 120 cents, with `lower key` written on line 34. The false rise is gone:
@@ -164,8 +167,8 @@ rehearsal of 300,000 chords takes a few seconds.
 - **Drift** is found by sliding each passage of about eight chords until it matches the notes that
   each voice sang before. The middle one of the three voices' shifts is the shared drift. It can
   follow up to 50 cents from one passage to the next. After a larger jump, or while the melody is on
-  new notes, the drift is unknown until the choir comes back to notes that it knows. After
-  a solo or a rest, it's looked for both where the choir stopped and where its slide would have led.
+  new notes, the drift is unknown until the choir comes back to notes that it knows. After a
+  solo or a rest, it's looked for both where the choir stopped and where its slide would have led.
 
 ## Where it can be wrong
 **A comparison doesn't know the score,** so a note that's nearer another habit is judged against
@@ -174,21 +177,21 @@ that one. A third that's sung as a good fourth is in tune.
 **A change of key has to be marked as a new piece.** Otherwise a jump that lands within about 70
 cents of another note of the scale can be taken for a move to that note. The drift is then off by
 that step. In a scale of semitones, any jump past 50 cents is like that. Hundreds of loosely sung
-chords after a jump can also be matched wrongly. So can a slide of more than about 6 cents a chord.
-The habits aren't affected by any of these.
+chords after a jump can also be matched wrongly. So can a slide of more than about 6 cents a chord,
+or 3 in a duet. The habits aren't affected by any of these.
 
 **A jump of nearly a whole step still gets no warning,** since it moves the drift by 30 cents or
 less. A jump in the middle of a passage may get none either, if it's split into two small moves. Of
 30 made-up songs that dropped by 120 cents there, 13 had neither a warning nor an unknown ending.
 When they dropped at the start of a passage, all had one or the other.
 
-**A choir that slides by a whole step during a solo or a rest is taken to have stayed,** if its notes
-fit both equally. That's a slide within about 30 cents of one or more steps. After a silent rest,
-it's enough that they're in tune where it stopped, since a tune may go on to new notes. Of made-up
-trios that slid on through up to 400 rows, about one in six was a step out in a scale of equal steps,
-and one in twelve in an uneven one. Of 6,000 that waited, with notes off by 8 cents, none was. With
-notes off by 15 cents, or in duets, up to 6 in 1,000 were, since they seemed not to be where they'd
-stopped.
+**A choir that slides by a whole step during a solo or a rest is taken to have stayed,** if its
+notes fit both equally. That's a slide within about 30 cents of one or more steps. Unless a soloist
+slid with it, new notes don't count against staying, since a tune may go on to those. Of made-up
+trios that slid on through up to 400 rows, about one in six was a step out in a scale of equal
+steps, and one in twelve in an uneven one. Of 6,000 that waited, with notes off by 8 cents, none
+was. With notes off by 15 cents, or in duets, up to 6 in 1,000 were, since they seemed not to be
+where they'd stopped.
 
 Drift is measured from about eight opening chords, so their errors carry through the song. A passage
 can be off by about twice as much as a typical note is.
@@ -213,17 +216,17 @@ first range should give one, and the second none, since it's wider than `--max-s
 | 300 to 400 cents | 15% | 9% | under 1% |
 | 300 to 500 cents | 16% | 12% | under 1% |
 
-If each of 400 thirds is also off by 8 cents, so that the range has soft edges, it's 15%. If 40 songs
-each keep to a third of their own from that range, they mostly do bunch, and it's over half.
+If each of 400 thirds is also off by 8 cents, so that the range has soft edges, it's 15%. If 40
+songs each keep to a third of their own from that range, they mostly do bunch, and it's over half.
 
 **A habit that's barely supported can go either way.** Two habits that are three spreads apart, with
 200 chords each, are taken for one about one time in ten. About one time in 200, a loosely sung
 habit of 20 chords is cut in two. And the more of the range that habits fill, the more they look
 like scatter, so a long scale needs about 20 chords for each step when notes are off by 15 cents.
 
-**A habit with no mark may still have changed.** Only a steady widening or narrowing is marked as not
-stable. An interval that changes at one stroke, or goes away and comes back, shows as two habits or
-one wide one, with no mark. A long slide can be cut into two or three habits.
+**A habit with no mark may still have changed.** Only a steady widening or narrowing is marked as
+not stable. An interval that changes at one stroke, or goes away and comes back, shows as two habits
+or one wide one, with no mark. A slide of more than about 170 cents is only scatter.
 
 **Only a whole, exact copy is found.** An excerpt, or a file that differs in even one frequency, is
 taken for another performance, and its examples count again. A song that's given twice is only found
@@ -285,13 +288,15 @@ Of files and pieces:
   Nothing else is refused as a copy. Rehearsals are only checked against each other.
 
 The tests use made-up singing whose true tuning is known, and no real recordings. REVIEWS.md has
-cases in which the statistics were found to go wrong.
+cases in which the statistics were found to go wrong, and test/reviews.py runs the mended ones.
 - src/main.tests and test/known_tuning.py read the printed report and list back, and check them
   against each other and against plain arithmetic.
-- src/drift.tests tries slides and jumps, an uneven scale, duets, solos, notes off by 20 cents, and
-  aimless singing.
+- src/peaks.tests draws humps with no valley, close habits, and scales with a habit added.
+- src/drift.tests tries slides and jumps, an uneven scale, duets, solos and rests of up to 400 rows,
+  notes off by 20 cents, and aimless singing.
 - src/report.tests checks the line of large moves in songs that move and rest at random.
-- src/trend.tests counts false marks of "not stable" in 40,000 recordings of each of eight kinds.
+- src/trend.tests counts false marks of "not stable" in 40,000 recordings of each of eight kinds,
+  and checks the size of drawn changes, and which song and voices they're put down to.
 - test/false_alarms.py counts the built program's false marks and false habits.
 - src/feedback.tests has whole comparisons, and test/comparison.py checks 150 random ones against a
   plain model. slow/long_comparison.sh, which is run by hand, does that for one of 300,000 chords.

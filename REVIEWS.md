@@ -1,4 +1,5 @@
 # Reviews
+Bugs 1 to 5 have since been mended, and test/reviews.py runs their songs. Bug 6 is still open.
 
 ## 2027-01-07: the whole program, after pieces were added
 Three bugs, all in the statistics, which aren't proved. All of the singing here is made up.

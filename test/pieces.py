@@ -114,5 +114,6 @@ assert printed.startswith("Read 300,000 chords in 100 recordings.")
 rows = [f"{at // 5},{100 + at / 1000},500," for at in range(300_000)]
 write("tape.csv", "piece,bass,middle,top", rows)
 write("song.csv", "take,bass,middle,top", rows[200_000:200_015])
-refused = subprocess.run([os.environ["PROGRAM"], "tape.csv", "song.csv"], capture_output=True, timeout=60)
-assert refused.stderr.endswith(b"song.csv has the same frequencies as tape.csv from line 200002 (40000)\n")
+command = [os.environ["PROGRAM"], "tape.csv", "song.csv"]
+refusal = subprocess.run(command, capture_output=True, text=True, timeout=60).stderr
+assert refusal.endswith("song.csv has the same frequencies as tape.csv from line 200002 (40000)\n")

@@ -1,5 +1,5 @@
 #!/usr/bin/env python3
-"""Runs the built program on the songs that REVIEWS.md found it to get wrong."""
+"""Runs the built program on the songs of bugs 1 to 5 in REVIEWS.md."""
 import os
 import random
 import re
@@ -31,8 +31,20 @@ def steps(seed, chords, error, ninths):
 # Each step is a habit, and keeps nearly all of its chords.
 for chords, error, ninths in [(7000, 25, 1000), (7000, 25, 0), (140, 15, 20), (140, 15, 0)]:
     habits = habits_in(report_on(steps(1, chords, error, ninths)))
-    assert [round(cents * 7 / 1200) for cents, _ in habits] == list(range(9 if ninths else 8)), habits
+    degrees = [round(cents * 7 / 1200) for cents, _ in habits]
+    assert degrees == list(range(9 if ninths else 8)), habits
     assert all(count >= 0.9 * chords / 7 for _, count in habits), habits
+
+
+def even(chords, low, high):
+    """Sizes that are evenly spaced between two limits, in a shuffled order."""
+    sizes = [low + (high - low) * (at + 0.5) / chords for at in range(chords)]
+    random.Random(0).shuffle(sizes)
+    return [f"110,{110 * 2 ** (size / 1200):.2f}," for size in sizes]
+
+
+assert habits_in(report_on(even(400, 300, 400))) == [(350.0, 400)]
+assert habits_in(report_on(even(400, 300, 500))) == []
 
 
 def resting(seed, chords, fall, rest, soloist):
