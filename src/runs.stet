@@ -21,6 +21,9 @@ fn Piece.of(recording: Recording) -> Piece {
 
 // A silent piece makes no difference to a copy, and never gives a run its name.
 pub fn pieces_of(recordings: [Recording]) -> List<Piece> {
+  claim result.map(piece => (piece.file_number, piece.key))
+    == recordings.map(it => (it.file_number, copies.key_of(it))).filter(it => it.1.size > 0)
+
   recordings.map(Piece.of).filter(piece => not piece.key.is_empty())
 }
 
@@ -31,12 +34,14 @@ pub data Repeat { later: Run, earlier: Run }
 
 spec fn is_run(pieces: [Piece], run: Run) -> Bool {
   run.start < run.end <= pieces.size
-    and every at in run.start + 1..run.end { not is_between_files(pieces, at) }
+    and every at in run.start + 1..run.end { pieces[at].file_number == pieces[at - 1].file_number }
 }
 
+// A run is one piece, or its file has no piece on either side of it.
 spec fn is_whole(pieces: [Piece], run: Run) -> Bool {
   run.end == run.start + 1
-    or (is_between_files(pieces, run.start) and is_between_files(pieces, run.end))
+    or ((run.start == 0 or not is_run(pieces, Run { ..run, start: run.start - 1 }))
+      and (run.end >= pieces.size or not is_run(pieces, Run { ..run, end: run.end + 1 })))
 }
 
 spec fn sung_in(pieces: [Piece], run: Run) -> [ChordKey] {
