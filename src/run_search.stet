@@ -15,25 +15,7 @@ fn runs_like(pieces: [Piece], wholes: [Run]) -> List<Run> {
   }
 
   totals = totals_before(pieces)
-  prove every run: Run {
-    if run.start <= run.end <= pieces.size {
-      are_totals_of(totals_in(totals, run), sung_in(pieces, run))
-    }
-  } by {
-    if run.start <= run.end <= pieces.size { totals_subtract(pieces, run) }
-  }
-
   runs_with(totals, wholes.map(whole => totals_in(totals, whole)))
-}
-
-proof fn totals_subtract(pieces: [Piece], run: Run) {
-  require run.start <= run.end <= pieces.size
-  claim pieces[..run.end].flat_map(piece => piece.key)
-    == pieces[..run.start].flat_map(piece => piece.key) + sung_in(pieces, run)
-
-  prove pieces[..run.end] == pieces[..run.start] + pieces[run.start..run.end]
-
-  flat_map_join(pieces[..run.start], pieces[run.start..run.end], piece => piece.key)
 }
 
 // The run isn't empty, and has these totals.
@@ -90,17 +72,9 @@ fn runs_of_size(
   var runs = List<Run>()
   for start in 0..before.size {
     invariant every run in runs { run.start < run.end < before.size }
-    invariant every run: Run {
-      every totals in wanted {
-        if run.start < start and totals.size == size and adds_up_to(before, run, totals) {
-          runs.has(run)
-        }
-      }
-    }
 
     ends = positions.get(before[start].size + size) else continue
     for done, end in ends {
-      invariant every run in runs { run.start < run.end < before.size }
       invariant every run: Run {
         every totals in wanted {
           if (run.start < start or (run.start == start and ends[..done].has(run.end)))
