@@ -3,6 +3,9 @@
 ## Open questions about the spec
 1. Is a song a copy if it's on two tapes, and each marks a different change of key in it? For now it
    isn't, and counts twice. Neither is a whole file or piece, so both are taken for excerpts.
+2. Should two barely supported habits that are under 50 cents apart stay apart when a distant one is
+   added, as rule 16 says? For now they can become one. They look just like an octave that opens and
+   closes a song and widens by 20 cents, which has to be one habit with a mark.
 
 ## Rules that must always hold
 1. Every usable interval is in exactly one cluster, or is listed as unassigned.

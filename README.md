@@ -223,6 +223,8 @@ songs each keep to a third of their own from that range, they mostly do bunch, a
 200 chords each, are taken for one about one time in ten. About one time in 200, a loosely sung
 habit of 20 chords is cut in two. And the more of the range that habits fill, the more they look
 like scatter, so a long scale needs about 20 chords for each step when notes are off by 15 cents.
+Two habits that are under 50 cents apart, and any cluster of under seven intervals, take more
+evidence in a larger archive. So more singing elsewhere can join those two, or lose that cluster.
 
 **A habit with no mark may still have changed.** Only a steady widening or narrowing is marked as
 not stable. An interval that changes at one stroke, or goes away and comes back, shows as two habits

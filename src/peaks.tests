@@ -149,6 +149,12 @@ test "two close habits stay apart, however often a distant one is sung" {
   for seed in seeds { expect keeps_each(seed, thirds + [fifths]) }
 }
 
+test "an octave that opens and closes a song, and widens by 20 cents, is mostly one peak" {
+  sources = [source(1201.0, 5.0, 20), source(700.0, 5.0, 160), source(1219.0, 5.0, 20)]
+  draws = List.filled_by(40, seed => synthetic.sizes(seed, sources))
+  expect draws.count(sizes => peaks_among(sizes) == 2) >= 32
+}
+
 test "two octaves of loose steps are all habits, though no one of them pays for its bell" {
   steps = List.filled_by(14, step => source(1200.0 / 7.0 * F64(step + 1), 21.0, 20))
   expect keeps_each(each(0..3), steps)

@@ -21,6 +21,9 @@ const min_apart_spreads = 3.0
 // Fewer intervals than this often bunch by luck, and a larger archive has more places for that.
 const handful = 7.0
 
+// Two crowds that are closer than this are often one habit that moved during a song.
+const quarter_tone = 50.0
+
 // A smaller gain than this doesn't count, so the search has to end.
 const min_gain_bits = 0.1
 
@@ -56,9 +59,16 @@ fn price_of(counts: [F64]) -> F64 {
 }
 
 // The share of the intervals that a bell is judged on. It leaves out those of distant bells, or
-// singing more fifths would raise the price of a third.
+// singing more fifths would raise the price of a third. But a bell that's tiny, or that only splits
+// another, is judged on them all.
 fn share_at_stake(histogram: Histogram, bell: Bell, bells: [Bell]) -> F64 {
-  if bell.share * (histogram.total + 1.0) < handful { return 1.0 }
+  splits_another = bells.any(other => {
+    is_larger =
+      other.share > bell.share or (other.share == bell.share and other.center > bell.center)
+    is_larger and (other.center - bell.center).abs() < quarter_tone
+  })
+
+  if splits_another or bell.share * (histogram.total + 1.0) < handful { return 1.0 }
 
   distant = bells.filter(other => {
     apart = max(min_apart_cents, min_apart_spreads * (bell.spread + other.spread))

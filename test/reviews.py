@@ -92,6 +92,7 @@ def tape(songs):
             yield f"song {song + 1},{bass:.2f},,{bass * 2 ** (fifth / 1200):.2f}"
 
 
-for songs in [3, 4, 5]:
+# With more steady songs, three of its outermost fifths are unassigned, and so don't count.
+for songs, cents in [(3, 48), (4, 46), (5, 46)]:
     report = report_on(tape(songs), "piece,bass,middle,top")
-    assert "bass-top in s.csv from line 202 (song 3) widens by about 45 cents" in report, report
+    assert f"bass-top in s.csv from line 202 (song 3) widens by about {cents} " in report, report
