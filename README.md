@@ -214,7 +214,7 @@ first range should give one, and the second none, since it's wider than `--max-s
 | Intervals from anywhere in | 30 chords | 100 chords | 400 chords |
 |-|-|-|-|
 | 300 to 400 cents | 15% | 9% | under 1% |
-| 300 to 500 cents | 16% | 12% | under 1% |
+| 300 to 500 cents | 16% | 11% | under 1% |
 
 If each of 400 thirds is also off by 8 cents, so that the range has soft edges, it's 15%. If 40
 songs each keep to a third of their own from that range, they mostly do bunch, and it's over half.
