@@ -1,12 +1,5 @@
 # Notes
 
-## Open questions about the spec
-1. Is a song a copy if it's on two tapes, and each marks a different change of key in it? For now it
-   isn't, and counts twice. Neither is a whole file or piece, so both are taken for excerpts.
-2. Should two barely supported habits that are under 50 cents apart stay apart when a distant one is
-   added, as rule 16 says? For now they can become one. They look just like an octave that opens and
-   closes a song and widens by 20 cents, which has to be one habit with a mark.
-
 ## Rules that must always hold
 1. Every usable interval is in exactly one cluster, or is listed as unassigned.
 2. No interval is snapped to a piano scale: a cluster's size is the average of what was sung.
@@ -19,7 +12,7 @@
 6. An example chord is one from my recordings, and has the interval that it's an example of.
 7. A measurement that can't be read is pointed out to me, and never guessed at or skipped.
 8. A copy of a performance never adds to a cluster's examples. Marking a change of key in just one
-   copy of a song never makes it count twice.
+   copy of a song never makes it count twice (README.md says which copies can't be found).
 9. Every move of more than 30 cents in a recording's known drift is pointed out in the report, and
    no other is.
 10. No frequency outside 20 to 5,000 hertz is ever used, and none inside is refused for its size.
@@ -32,7 +25,8 @@
 14. A piece's drift depends on its own rows alone.
 15. Marking pieces changes no interval, cluster or verdict, though it can show up a copy.
 16. Two habits have a valley between them, and adding a well-separated habit loses no other. Both
-    are judged from the evidence, so README.md gives the rates at which luck gets in the way.
+    are judged from the evidence, so README.md gives the rates at which luck gets in the way, and
+    says which barely supported habits a larger archive can merge.
 17. If the choir resumes where it stopped, no solo or rest puts its drift a step out (README.md says
     where loose singing hides that it did).
 

@@ -233,6 +233,7 @@ or one wide one, with no mark. A slide of more than about 170 cents is only scat
 **Only a whole, exact copy is found.** An excerpt, or a file that differs in even one frequency, is
 taken for another performance, and its examples count again. A song that's given twice is only found
 if it's a whole file or one whole piece in one place, and starts and ends with a piece in the other.
+So a song on two tapes that each mark a different change of key in it counts twice.
 
 Each row counts as fresh evidence, so don't give it every frame of a held chord. Measurements in
 steps much coarser than 10 cents can show up as clusters of their own.
