@@ -1,6 +1,6 @@
 // These tests run the real main with --compare.
 import server/scenarios { CommandResult, run_command }
-import ./main { refusal, section, with_files }
+import ./harness { refusal, section, with_files }
 
 // Makes a file of chords that are written with spaces between them.
 pub fn file_of(chords: Str) -> Text {

@@ -2,7 +2,7 @@
 import random
 import server/scenarios { CommandResult, run_command }
 import ./feedback { file_of }
-import ./main { with_files }
+import ./harness { with_files }
 
 // Nine sizes, 171 cents apart, each in at least 20 chords. Notes are off by 15 cents.
 const nine_steps = """

@@ -2,6 +2,7 @@
 import csv
 import random
 import server/scenarios { CommandResult, run_command, start_command }
+import ./harness { refusal, section, with_files }
 import ./pitch { Hertz }
 import ./synthetic
 
@@ -51,14 +52,6 @@ const song_report = """
   song:9 (slip)  bass-top  985.2
 
   """
-
-pub fn with_files(files: [(Str, [u8])], scene: fn()) {
-  scenarios.run(main, autostart: false, files: files, scene)
-}
-
-pub fn refusal(message: Str) -> CommandResult {
-  CommandResult { exit_code: 1, stderr: "choir-intervals: {message}\n" }
-}
 
 test "a whole report" with scenarios {
   with_files([("song", song)], () => {
@@ -154,11 +147,6 @@ test "the first copy is named, but only if every file can be read and is named o
     expect run_command("a a2 nope") == refusal("nope: no such file or folder")
     expect run_command("a a2 bad").stderr.contains("bad: there's no column named middle.")
   })
-}
-
-// The part of a report from a heading up to the next blank line.
-pub fn section(printed: Str, heading: Str) -> Text {
-  printed.split_text("\n\n").first_where(part => part.starts_with(heading)) else panic("it's there")
 }
 
 test "a sinking choir has the same habits as a steady one" with scenarios {

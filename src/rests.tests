@@ -1,7 +1,7 @@
 // These tests run the real main on a song in which the choir waits through a solo.
 import server/scenarios { CommandResult, run_command }
 import ./feedback { file_of }
-import ./main { section, with_files }
+import ./harness { section, with_files }
 
 const down_to_45 = """
   110,134.092,163.459 121.45,148.049,180.474 134.092,163.459,199.259 148.049,180.474,220

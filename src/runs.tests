@@ -1,7 +1,7 @@
 // These tests run the real main on songs that are given twice, and marked in different ways.
 import random { Rng }
 import server/scenarios { run_command }
-import ./main { refusal, with_files }
+import ./harness { refusal, with_files }
 
 // A file is a list of pieces, and a piece is a list of rows.
 type Tape = List<List<Text>>

@@ -1,7 +1,7 @@
 // These tests run the real main on habits that change as a performance goes on.
 import server/scenarios { CommandResult, run_command }
 import ./feedback { file_of }
-import ./main { with_files }
+import ./harness { with_files }
 
 // An octave and a third open and close this song, and widen by 20 and 8 cents.
 const opened_and_closed = """

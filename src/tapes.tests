@@ -1,6 +1,6 @@
 // These tests run the real main on files that have several pieces.
 import server/scenarios { CommandResult, run_command }
-import ./main { refusal, section, with_files }
+import ./harness { refusal, section, with_files }
 
 // Makes a file of rows that are written with semicolons between them.
 fn file_of(rows: Str) -> Text { rows.replace(";", "\n") }
