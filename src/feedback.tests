@@ -1,6 +1,6 @@
 // These tests run the real main with --compare.
 import server/scenarios { CommandResult, run_command }
-import ./harness { refusal, section, with_files }
+import ./harness { refusal, sample, section, with_files }
 
 // Makes a file of chords that are written with spaces between them.
 pub fn file_of(chords: Str) -> Text {
@@ -8,34 +8,12 @@ pub fn file_of(chords: Str) -> Text {
 }
 
 // Four habits, and four tritones, which are a rare cluster.
-const old_chords = """
-  161.49,196.73,242.92 120.14,159.88,180.08 145.88,206.97, 161.37,214.4,241.67
-  161.82,197.42,242.22 146.39,178.74,219.63 162.22,215.35,241.46 161.23,197.22,241.94
-  132.74,162.15,198.45 120.4,159.24,179.92 146.15,207.63, 119.9,159.86,179.8 146.26,178.75,220.13
-  119.5,146.49,180.1 132.73,187.41, 161.57,228.32, 119.8,146.78,179.34 146.1,177.53,219.38
-  146.4,194.93,218.53 161.36,215.14,242.59 120.19,146.52,179.9 161.63,196.75,242.86
-  161.28,214.82,241.72 146.15,194.44,219.68 132.72,161.68,198.73
-  """
+const old_chords = sample("old_chords.csv")
 
 // Five habits, of which the first is a unison.
-const old_chords_with_unisons = """
-  161.78,197.75,242.64 132.73,177.1,199.42 120.04,146.72,180.63 146.22,194.84,219.66
-  132.74,162.47,199.03 162.19,215.11,242.65 132.66,131.28,132.59 120.33,118.7,120.09
-  119.86,160.38,179.74 161.54,159.94,161.91 146.34,178.63,219.43 119.6,146.3,179.91
-  161.47,215.19,242.52 132.53,176.72,198.92 161.36,163.23,160.75 119.94,146.17,179.71
-  146.33,178.58,219.58 146.24,178.35,219.4 132.21,177.14,198.46 146.22,178.45,220.07
-  132.46,176.29,198.2 120.03,121.37,119.77 161.96,163.1,161.11 161.68,215.85,243.2
-  120.06,118.79,120.43 133.12,161.46,198.3 120.1,121.29,119.99
-  """
+const old_chords_with_unisons = sample("old_chords_with_unisons.csv")
 
-const widening_fifths = """
-  120.0,,179.24 132.49,,197.31 146.28,,218.21 161.51,,240.96 161.51,,241.26 146.28,,218.05
-  132.49,,197.8 120.0,,179.17 120.0,,179.18 132.49,,197.97 146.28,,218.76 161.51,,241.7
-  161.51,,241.64 146.28,,219.29 132.49,,198.48 120.0,,179.3 120.0,,180.29 132.49,,198.78
-  146.28,,219.49 161.51,,242.72 161.51,,242.82 146.28,,219.98 132.49,,199.12 120.0,,180.65
-  120.0,,180.37 132.49,,199.92 146.28,,220.14 161.51,,243.46 161.51,,243.63 146.28,,220.81
-  132.49,,199.98 120.0,,181.36
-  """
+const widening_fifths = sample("widening_fifths.csv")
 
 const two_chords = "200,245,300 220,269.5,330"
 
@@ -78,13 +56,13 @@ test "a whole comparison" with scenarios {
 
     """
 
-  with_files([("old.csv", file_of(old_chords)), ("today.csv", today)], () => {
+  with_files([("old.csv", old_chords), ("today.csv", today)], () => {
     expect run_command("--compare today.csv old.csv") == CommandResult { stdout: expected }
   })
 }
 
 test "two rehearsals with unisons and crossed voices, and a tolerance of 10 cents" with scenarios {
-  archive = file_of(old_chords_with_unisons)
+  archive = old_chords_with_unisons
   a = file_of("200,200,200 200.0,300.01,250.82 196.56,244.25,300.01")
   b = file_of("200.0,251.98,315.65 200.0,266.51,302.44 200.0,,204.67")
   expected = """
@@ -175,13 +153,13 @@ test "a comparison has the old habits' marks, and the rehearsal's own drift" wit
 
     """
 
-  with_files([("old.csv", file_of(widening_fifths)), ("today.csv", today)], () => {
+  with_files([("old.csv", widening_fifths), ("today.csv", today)], () => {
     expect run_command("--compare today.csv old.csv") == CommandResult { stdout: expected }
   })
 }
 
 test "a habit that wasn't rehearsed keeps its mark, as long as there's a table" with scenarios {
-  archive = file_of(widening_fifths + " 200,245,".repeat(8))
+  archive = widening_fifths + "200,245,\n".repeat(8)
   with_files([("old", archive), ("third", file_of("200,245,")), ("solo", file_of("200,,"))], () => {
     expect section(run_command("--compare third old").stdout, "AGAINST").lines()[2..] == [
       "habit 1  bass-middle   351.3  351.3       0        1     0",
@@ -259,7 +237,7 @@ test "--list gives each interval's verdict, to the thousandth of a cent" with sc
 
     """
 
-  with_files([("old.csv", file_of(old_chords)), ("edges.csv", edges)], () => {
+  with_files([("old.csv", old_chords), ("edges.csv", edges)], () => {
     expect run_command("--list --compare edges.csv old.csv") == CommandResult { stdout: expected }
   })
 }
@@ -278,7 +256,7 @@ test "--min-examples decides which clusters a rehearsal is judged against" with 
 
     """
 
-  with_files([("old.csv", file_of(old_chords)), ("today.csv", today)], () => {
+  with_files([("old.csv", old_chords), ("today.csv", today)], () => {
     expect run_command("--list --min-examples 13 --compare today.csv old.csv")
       == CommandResult { stdout: expected }
   })
@@ -286,7 +264,7 @@ test "--min-examples decides which clusters a rehearsal is judged against" with 
 
 test "a rehearsal's name and labels can't send control codes, or run as formulas" with scenarios {
   today = "label,bass,middle,top\n=1\u{1b},200,251.98,299.66\n@a\u{1b},160,,285.09\n"
-  with_files([("old", file_of(old_chords)), ("to\u{7}day", today)], () => {
+  with_files([("old", old_chords), ("to\u{7}day", today)], () => {
     printed = run_command("--compare to\u{7}day old").stdout
     listed = run_command("--list --compare to\u{7}day old").stdout
     expect printed.contains("to\u{fffd}day:2 (=1\u{fffd})")

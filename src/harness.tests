@@ -2,6 +2,13 @@
 import server/scenarios { CommandResult }
 import ./main
 
+// Made-up recordings that are too long to read in a test, and all that's printed for some of them.
+const samples: [(Str, Str)] = embed "../test/samples/"
+
+pub fn sample(name: Str) -> Str {
+  samples.first_where(it => it.0 == name)?.1 else panic("it's in test/samples/")
+}
+
 pub fn with_files(files: [(Str, [u8])], scene: fn()) {
   scenarios.run(main.main, autostart: false, files: files, scene)
 }

@@ -1,36 +1,8 @@
 // These tests run the real main on a song in which the choir waits through a solo.
 import server/scenarios { CommandResult, run_command }
-import ./feedback { file_of }
-import ./harness { section, with_files }
+import ./harness { sample, section, with_files }
 
-const down_to_45 = """
-  110,134.092,163.459 121.45,148.049,180.474 134.092,163.459,199.259 148.049,180.474,220
-  148.049,180.474,220 134.092,163.459,199.259 121.45,148.049,180.474 110,134.092,163.459
-  109.051,132.935,162.049 120.402,146.772,178.917 132.935,162.049,197.54 146.772,178.917,218.102
-  146.772,178.917,218.102 132.935,162.049,197.54 120.402,146.772,178.917 109.051,132.935,162.049
-  108.11,131.788,160.651 119.363,145.506,177.373 131.788,160.651,195.836 145.506,177.373,216.221
-  145.506,177.373,216.221 131.788,160.651,195.836 119.363,145.506,177.373 108.11,131.788,160.651
-  107.178,130.651,159.265 118.334,144.25,175.843 130.651,159.265,194.147 144.25,175.843,214.355
-  144.25,175.843,214.355 130.651,159.265,194.147 118.334,144.25,175.843 107.178,130.651,159.265
-  """
-
-const solo_passage = ",130.651, ,144.25, ,159.265, ,175.843, ,175.843, ,159.265, ,144.25, ,130.651,"
-
-const on_to_90 = """
-  107.178,130.651,159.265 118.334,144.25,175.843 130.651,159.265,194.147 144.25,175.843,214.355
-  144.25,175.843,214.355 130.651,159.265,194.147 118.334,144.25,175.843 107.178,130.651,159.265
-  106.253,129.524,157.891 117.313,143.006,174.326 129.524,157.891,192.472 143.006,174.326,212.506
-  143.006,174.326,212.506 129.524,157.891,192.472 117.313,143.006,174.326 106.253,129.524,157.891
-  105.336,128.406,156.529 116.301,141.772,172.822 128.406,156.529,190.811 141.772,172.822,210.673
-  141.772,172.822,210.673 128.406,156.529,190.811 116.301,141.772,172.822 105.336,128.406,156.529
-  104.428,127.299,155.179 115.297,140.549,171.331 127.299,155.179,189.165 140.549,171.331,208.855
-  140.549,171.331,208.855 127.299,155.179,189.165 115.297,140.549,171.331 104.428,127.299,155.179
-  """
-
-fn song_with_solo(passages: Size) -> Text {
-  file_of("{down_to_45} {"{solo_passage} ".repeat(passages)} {on_to_90}")
-}
-
+// The choir sinks by 45 cents, waits through nine passages of a solo, and sinks by 45 more.
 test "a choir that waits through a long solo keeps its drift" with scenarios {
   expected = """
     Compared 136 chords with 2 habits. In tune is within 25 cents.
@@ -49,13 +21,13 @@ test "a choir that waits through a long solo keeps its drift" with scenarios {
 
     """
 
-  with_files([("song.csv", song_with_solo(9))], () => {
+  with_files([("song.csv", sample("long_solo.csv"))], () => {
     expect run_command("--compare song.csv song.csv") == CommandResult { stdout: expected }
   })
 }
 
 test "the drift isn't lost after a shorter solo" with scenarios {
-  with_files([("song.csv", song_with_solo(4))], () => {
+  with_files([("song.csv", sample("short_solo.csv"))], () => {
     expect section(run_command("song.csv").stdout, "SHARED DRIFT").lines()[1..] == [
       "song.csv: -90 by line 90. Known in 8 of 12 passages.",
       "  from line  2   10   18   26   66   74   82   90",
