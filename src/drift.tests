@@ -1,8 +1,6 @@
 import random
 import ./recording { Recording }
-import ./synthetic
-
-const georgian_step = 1200.0 / 7.0
+import ./synthetic { equal_step }
 
 fn passages_of(rows: [List<F64>]) -> List<Passage> {
   track(Recording.parse("song", synthetic.as_table(rows)).chords)
@@ -50,21 +48,21 @@ fn are_mostly_known(passages: [Passage]) -> Bool {
 test "a steady slide is followed, even past a whole step, in any scale" {
   (error, tolerance) = each(precisions)
   total = each(-300.0, -60.0, 0.0, 150.0)
-  rows = synthetic.song(each(0..4), 160, each(georgian_step, 100.0), error)
+  rows = synthetic.song(each(0..4), 160, each(equal_step, 100.0), error)
   sliding = synthetic.bent(rows, (position, _) => total * position)
   expect follows(sliding, tolerance, position => total * position)
 }
 
 test "a choir that sinks and then recovers is followed" {
   (error, tolerance) = each(precisions)
-  rows = synthetic.song(each(0..4), 160, georgian_step, error)
+  rows = synthetic.song(each(0..4), 160, equal_step, error)
   sagging = synthetic.bent(rows, (position, _) => -400.0 * position * (1.0 - position))
   expect follows(sagging, tolerance, position => -400.0 * position * (1.0 - position))
 }
 
 test "one voice that slides alone isn't shared drift" {
   slider = each(0..3)
-  rows = synthetic.song(each(0..4), 160, georgian_step, error: 5.0)
+  rows = synthetic.song(each(0..4), 160, equal_step, error: 5.0)
   sliding =
     synthetic.bent(rows, (position, voice) => if voice == slider { 90.0 * position } else { 0.0 })
   expect follows(sliding, 12.0, _ => 0.0)
@@ -131,7 +129,7 @@ test "a sudden jump that's within the limit is followed" {
 test "after a jump that's past the limit, the drift is right or unknown" {
   cents = each(-60.0, -80.0, 70.0)
   first_chord = each(80, 83, 85)
-  song = synthetic.song(each(0..6), 160, georgian_step, error: 8.0)
+  song = synthetic.song(each(0..6), 160, equal_step, error: 8.0)
   passages = passages_of(with_jump(song, first_chord, cents))
   for passage in passages {
     drift = F64(passage.drift else continue)
@@ -151,13 +149,13 @@ test "a choir that jumps away and comes back is followed again" {
 }
 
 test "a jump to near another note of the scale is taken for a move to that note" {
-  song = synthetic.song(each(0..4), 160, georgian_step, error: 8.0)
-  rows = with_jump(song, 80, 20.0 - georgian_step)
+  song = synthetic.song(each(0..4), 160, equal_step, error: 8.0)
+  rows = with_jump(song, 80, 20.0 - equal_step)
   expect follows(rows, 16.0, position => if position >= 0.5 { 20.0 } else { 0.0 })
 }
 
 test "a melody that only climbs has no drift to measure" {
-  rows = List.filled_by(24, at => [0, 2, 4].map(above => F64(at + above) * georgian_step))
+  rows = List.filled_by(24, at => [0, 2, 4].map(above => F64(at + above) * equal_step))
   expect passages_of(rows).map(passage => passage.drift) == [0, none, none]
 }
 
@@ -232,7 +230,7 @@ fn Interrupted.draw(seed: Int, has_soloist: Bool, slides_on: Bool) -> Interrupte
   slope = (0.3 + 1.7 * rng.float()) * if rng.chance(0.8) { -1.0 } else { 1.0 }
   soloist = if has_soloist { rng.below(3) } else { -1 }
   var rows = if rng.chance(0.5) {
-    synthetic.song(seed, resumes + 48, georgian_step, error: 8.0)
+    synthetic.song(seed, resumes + 48, equal_step, error: 8.0)
   } else {
     synthetic.varied_song(seed, resumes + 48, error: 8.0)
   }
@@ -301,8 +299,8 @@ fn drifts_after_rest(scale: [F64], rest: Size, has_soloist: Bool, after: F64) ->
   passages_of(rows).last_items(4).map(it => it.drift)
 }
 
-const equal_steps: List<F64> = List.filled_by(8, at => F64(at) * georgian_step)
-const uneven_steps = [0.0, 204.0, 350.0, 498.0, 702.0, 860.0, 1010.0, 1200.0]
+const equal_steps: List<F64> = List.filled_by(8, at => F64(at) * equal_step)
+const uneven_steps: List<F64> = List.filled_by(8, at => synthetic.uneven_degree(at))
 
 test "a choir that waits keeps its drift exactly, however long the rest is" {
   scale = each(equal_steps[..], uneven_steps[..])
@@ -324,13 +322,13 @@ test "a choir that sinks on is followed, unless it's silent and lands a whole st
 }
 
 test "a choir that waits, and then sings its tune a step lower, isn't taken to have sunk" {
-  expect drifts_after_rest(equal_steps, 88, false, -45.0 - georgian_step) == [-45, -60, -75, -90]
+  expect drifts_after_rest(equal_steps, 88, false, -45.0 - equal_step) == [-45, -60, -75, -90]
 }
 
 test "passages cover every chord once, in order" {
   size = each(0..50)
   var covered = 0
-  for passage in passages_of(synthetic.song(1, size, georgian_step, error: 8.0)) {
+  for passage in passages_of(synthetic.song(1, size, equal_step, error: 8.0)) {
     expect passage.start == covered and passage.start < passage.end <= passage.start + 12
     covered = passage.end
   }

@@ -1,11 +1,7 @@
 // These tests run the real main with --compare.
 import server/scenarios { CommandResult, run_command }
 import ./harness { refusal, sample, section, with_files }
-
-// Makes a file of chords that are written with spaces between them.
-pub fn file_of(chords: Str) -> Text {
-  "bass,middle,top\n" + chords.words().map(it => "{it}\n").join("")
-}
+import ./synthetic { chord_table, verse }
 
 // Four habits, and four tritones, which are a rare cluster.
 const old_chords = sample("old_chords.csv")
@@ -63,8 +59,8 @@ test "a whole comparison" with scenarios {
 
 test "two rehearsals with unisons and crossed voices, and a tolerance of 10 cents" with scenarios {
   archive = old_chords_with_unisons
-  a = file_of("200,200,200 200.0,300.01,250.82 196.56,244.25,300.01")
-  b = file_of("200.0,251.98,315.65 200.0,266.51,302.44 200.0,,204.67")
+  a = chord_table("200,200,200 200.0,300.01,250.82 196.56,244.25,300.01")
+  b = chord_table("200.0,251.98,315.65 200.0,266.51,302.44 200.0,,204.67")
   expected = """
     Compared 6 chords with 5 habits. In tune is within 10 cents.
     Usable intervals: 16. Narrow: 1. In tune: 6. Wide: 9. Unmatched: 0.
@@ -119,19 +115,13 @@ test "a file can be compared with itself, even if it has no habits" with scenari
 
     """
 
-  with_files([("old.csv", file_of(two_chords))], () => {
+  with_files([("old.csv", chord_table(two_chords))], () => {
     expect run_command("--compare old.csv old.csv") == CommandResult { stdout: expected }
   })
 }
 
-// Two passages, each of which goes up through four chords and down again.
-fn verse(chords: Str) -> Text {
-  rising = chords.words().map(chord => "{chord} ")
-  (rising + rising.reversed()).join("").repeat(2)
-}
-
 test "a comparison has the old habits' marks, and the rehearsal's own drift" with scenarios {
-  today = file_of(
+  today = chord_table(
     verse("150.0,,224.88 165.61,,248.28 182.85,,274.13 201.89,,302.66")
       + verse("146.57,,219.74 161.83,,242.61 178.68,,267.87 197.27,,295.75")
   )
@@ -160,24 +150,27 @@ test "a comparison has the old habits' marks, and the rehearsal's own drift" wit
 
 test "a habit that wasn't rehearsed keeps its mark, as long as there's a table" with scenarios {
   archive = widening_fifths + "200,245,\n".repeat(8)
-  with_files([("old", archive), ("third", file_of("200,245,")), ("solo", file_of("200,,"))], () => {
-    expect section(run_command("--compare third old").stdout, "AGAINST").lines()[2..] == [
-      "habit 1  bass-middle   351.3  351.3       0        1     0",
-      "Habit 2 isn't stable: it widens by about 25 cents as a performance goes on.",
-    ]
+  with_files(
+    [("old", archive), ("third", chord_table("200,245,")), ("solo", chord_table("200,,"))],
+    () => {
+      expect section(run_command("--compare third old").stdout, "AGAINST").lines()[2..] == [
+        "habit 1  bass-middle   351.3  351.3       0        1     0",
+        "Habit 2 isn't stable: it widens by about 25 cents as a performance goes on.",
+      ]
 
-    expect run_command("--tolerance 1 --compare solo old").stdout.lines() == [
-      "Compared 1 chord with 2 habits. In tune is within 1 cent.",
-      "Usable intervals: 0. Narrow: 0. In tune: 0. Wide: 0. Unmatched: 0.",
-      "",
-      "SHARED DRIFT (cents from the opening pitch; minus is flat)",
-      "solo: unknown, since too few notes come back.",
-    ]
-  })
+      expect run_command("--tolerance 1 --compare solo old").stdout.lines() == [
+        "Compared 1 chord with 2 habits. In tune is within 1 cent.",
+        "Usable intervals: 0. Narrow: 0. In tune: 0. Wide: 0. Unmatched: 0.",
+        "",
+        "SHARED DRIFT (cents from the opening pitch; minus is flat)",
+        "solo: unknown, since too few notes come back.",
+      ]
+    },
+  )
 }
 
 test "rehearsals are refused as old recordings are, and after them" with scenarios {
-  archive = file_of(two_chords)
+  archive = chord_table(two_chords)
   files: [(Str, [u8])] = [
     ("old.csv", archive),
     ("old2.csv", archive),
@@ -210,7 +203,7 @@ test "--tolerance needs --compare, and a whole number from 1 to 100" with scenar
     ("--tolerance 2.5 --compare old.csv", "--tolerance"),
   )
 
-  with_files([("old.csv", file_of(two_chords))], () => {
+  with_files([("old.csv", chord_table(two_chords))], () => {
     result = run_command("{arguments} old.csv")
     expect result.exit_code == 2 and result.stdout == ""
     expect result.stderr.lines()[0].contains(named)
@@ -218,7 +211,7 @@ test "--tolerance needs --compare, and a whole number from 1 to 100" with scenar
 }
 
 test "--list gives each interval's verdict, to the thousandth of a cent" with scenarios {
-  edges = file_of(
+  edges = chord_table(
     "200,,304.182498 200,,304.182673 200,,295.523012 200,,295.522842 200,,317.649807 "
       + "200,,317.649991 200.0,273.21, 200.0,277.98, ,200.0,267.74 200.0,,"
   )
@@ -243,7 +236,7 @@ test "--list gives each interval's verdict, to the thousandth of a cent" with sc
 }
 
 test "--min-examples decides which clusters a rehearsal is judged against" with scenarios {
-  today = file_of("200.0,266.97,300.01 200.0,251.98,299.66 200.0,256.39,")
+  today = chord_table("200.0,266.97,300.01 200.0,251.98,299.66 200.0,256.39,")
   expected = """
     file,line,label,voices,cents,drift,habit,target,verdict
     today.csv,2,,bass-middle,500.014,,,,unmatched

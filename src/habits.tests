@@ -1,8 +1,8 @@
 // These tests run the real main on singing whose habits are easy to get wrong.
 import random
 import server/scenarios { CommandResult, run_command }
-import ./feedback { file_of }
 import ./harness { sample, with_files }
+import ./synthetic { chord_table }
 
 // Nine sizes, 171 cents apart, each in at least 20 chords. Notes are off by 15 cents.
 test "each of nine steps is a habit, up to a ninth" with scenarios {
@@ -19,9 +19,12 @@ test "each of nine steps is a habit, up to a ninth" with scenarios {
 
     """
 
-  with_files([("old.csv", sample("nine_steps.csv")), ("today.csv", file_of("110,,220"))], () => {
-    expect run_command("--compare today.csv old.csv") == CommandResult { stdout: expected }
-  })
+  with_files(
+    [("old.csv", sample("nine_steps.csv")), ("today.csv", chord_table("110,,220"))],
+    () => {
+      expect run_command("--compare today.csv old.csv") == CommandResult { stdout: expected }
+    },
+  )
 }
 
 // Over a drone, 400 sizes that are evenly spaced between two limits, in a shuffled order.
@@ -29,7 +32,7 @@ fn evenly_spread(low: F64, high: F64) -> Text {
   var sizes = List.filled_by(400, at => low + (high - low) * (F64(at) + 0.5) / 400.0)
   var rng = random.new(0)
   rng.shuffle(edit sizes)
-  file_of(sizes.map(cents => "110,{(110.0 * (cents / 1200.0).exp2()).to_fixed(2)},").join(" "))
+  chord_table(sizes.map(cents => "110,{(110.0 * (cents / 1200.0).exp2()).to_fixed(2)},").join(" "))
 }
 
 test "thirds from anywhere between minor and major are one habit" with scenarios {
@@ -47,7 +50,7 @@ test "thirds from anywhere between minor and major are one habit" with scenarios
     """
 
   old_thirds = evenly_spread(300.0, 400.0)
-  with_files([("old.csv", old_thirds), ("today.csv", file_of("110,133.099,"))], () => {
+  with_files([("old.csv", old_thirds), ("today.csv", chord_table("110,133.099,"))], () => {
     expect run_command("--compare today.csv old.csv") == CommandResult { stdout: expected }
   })
 }
@@ -67,7 +70,7 @@ test "sizes from anywhere between a minor third and a fourth are no habit" with 
     """
 
   old_sizes = evenly_spread(300.0, 500.0)
-  with_files([("old.csv", old_sizes), ("today.csv", file_of("110,138.591,"))], () => {
+  with_files([("old.csv", old_sizes), ("today.csv", chord_table("110,138.591,"))], () => {
     expect run_command("--compare today.csv old.csv") == CommandResult { stdout: expected }
   })
 }

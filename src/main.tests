@@ -4,7 +4,7 @@ import random
 import server/scenarios { CommandResult, run_command, start_command }
 import ./harness { refusal, section, with_files }
 import ./pitch { Hertz }
-import ./synthetic
+import ./synthetic { equal_step }
 
 // Four stacks of neutral thirds, three fourths, one stray and a solo.
 const song = """
@@ -150,7 +150,7 @@ test "the first copy is named, but only if every file can be read and is named o
 }
 
 test "a sinking choir has the same habits as a steady one" with scenarios {
-  rows = synthetic.song(1, 160, 1200.0 / 7.0, error: 8.0)
+  rows = synthetic.song(1, 160, equal_step, error: 8.0)
   steady = synthetic.as_table(rows)
   sinking = synthetic.as_table(synthetic.bent(rows, (position, _) => -200.0 * position))
   with_files([("steady", steady), ("sinking", sinking)], () => {
@@ -182,7 +182,7 @@ test "each recording has its own drift, which is taken out of its example chords
 
 test "a choir that drops too far at once keeps its habits, and its drift is unknown"
     with scenarios {
-  rows = synthetic.song(1, 160, 1200.0 / 7.0, error: 8.0)
+  rows = synthetic.song(1, 160, equal_step, error: 8.0)
   dropping = synthetic.bent(rows, (position, _) => if position < 0.5 { 0.0 } else { -80.0 })
   steady = synthetic.as_table(rows)
   drop = synthetic.as_table(dropping)
@@ -196,7 +196,7 @@ test "a choir that drops too far at once keeps its habits, and its drift is unkn
 }
 
 test "an interval that changes during the performance is marked as not stable" with scenarios {
-  rows = synthetic.song(1, 100, 1200.0 / 7.0, error: 0.0)
+  rows = synthetic.song(1, 100, equal_step, error: 0.0)
   sagging =
     synthetic.bent(rows, (position, voice) => if voice == 2 { -16.0 * position } else { 0.0 })
   with_files([("song", synthetic.as_table(sagging))], () => {
@@ -209,7 +209,7 @@ test "an interval that changes during the performance is marked as not stable" w
 
 test "a middle voice that slides between two steady ones makes its thirds not stable"
     with scenarios {
-  rows = synthetic.bent(synthetic.song(1, 160, 1200.0 / 7.0, error: 5.0), (position, voice) => {
+  rows = synthetic.bent(synthetic.song(1, 160, equal_step, error: 5.0), (position, voice) => {
     if voice == 1 { 30.0 * (position - 0.5) } else { 0.0 }
   })
 
@@ -220,7 +220,7 @@ test "a middle voice that slides between two steady ones makes its thirds not st
 
 test "a change in only part of a habit is reported with its voices and its recording"
     with scenarios {
-  rows = synthetic.song(1, 100, 1200.0 / 7.0, error: 0.0)
+  rows = synthetic.song(1, 100, equal_step, error: 0.0)
   sagging =
     synthetic.bent(rows, (position, voice) => if voice == 2 { -16.0 * position } else { 0.0 })
   steady = synthetic.as_table(rows)

@@ -1,5 +1,5 @@
 import random
-import ./synthetic { Source, source }
+import ./synthetic { Source, equal_step, source }
 
 // Each bell is a center, a spread and a share. A stray's label is -1.
 fn labels_under(bells: [(F64, F64, F64)], points: [F64]) -> List<Int> {
@@ -132,10 +132,10 @@ test "adding a habit to a scale of any length loses no other, however often it's
   var rng = random.new(seed)
   spread = 10.0 + 11.0 * rng.float()
   scale = List.filled_by(rng.between(2, 13), step => {
-    source(1200.0 / 7.0 * F64(step + 1), spread, [24, 24, 24, 140][rng.below(4)])
+    source(equal_step * F64(step + 1), spread, [24, 24, 24, 140][rng.below(4)])
   })
 
-  center = 1200.0 / 7.0 * F64([0, scale.size + 1, scale.size + 7][rng.below(3)])
+  center = equal_step * F64([0, scale.size + 1, scale.size + 7][rng.below(3)])
   added = source(center, spread, [24, 300, 3000][rng.below(3)])
   expect keeps_each(seed, scale) and keeps_each(seed, scale + [added])
 }
@@ -156,7 +156,7 @@ test "an octave that opens and closes a song, and widens by 20 cents, is mostly 
 }
 
 test "two octaves of loose steps are all habits, though no one of them pays for its bell" {
-  steps = List.filled_by(14, step => source(1200.0 / 7.0 * F64(step + 1), 21.0, 20))
+  steps = List.filled_by(14, step => source(equal_step * F64(step + 1), 21.0, 20))
   expect keeps_each(each(0..3), steps)
 }
 

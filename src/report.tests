@@ -1,5 +1,6 @@
 import random
-import ./synthetic
+import ./harness { section }
+import ./synthetic { equal_step, verse }
 
 // A choir with steps of 171 cents, which drops by 120 at line 34.
 const key_change: Str = embed "../examples/key_change.csv"
@@ -10,10 +11,7 @@ fn findings_in(song: Str) -> Findings { Findings.of([Recording.parse("s.csv", so
 
 // The lines under the report's heading for drift.
 fn drift_lines(found: Findings) -> List<Text> {
-  printed = write(found)
-  section = printed.split_text("\n\n").first_where(it => it.starts_with("SHARED DRIFT"))
-    else panic("it's there")
-  section.lines()[1..].map(line => "{line}")
+  section(write(found), "SHARED DRIFT").lines()[1..].map(line => "{line}")
 }
 
 test "a drop that's taken for a rise keeps its figures, and has a warning" {
@@ -23,12 +21,6 @@ test "a drop that's taken for a rise keeps its figures, and has a warning" {
     "  drift      0  -1   0   0  +49  +50  +49  +50",
     "  Large moves: +49 at line 34. {caution}",
   ]
-}
-
-// Two passages, each of which goes up through four chords and down again.
-fn verse(chords: Str) -> Text {
-  rising = chords.words().map(chord => "{chord}\n")
-  (rising + rising.reversed()).join("").repeat(2)
 }
 
 test "a move of 30 cents isn't large, but one of 31 is, and so is one across a silence" {
@@ -54,7 +46,7 @@ fn restless_song(edit rng: random.Rng) -> Text {
     has_opened = passage >= 2
     if has_opened and rng.chance(0.3) { level += F64(rng.between(25, 40) * [-1, 1][rng.below(2)]) }
     cents = if has_opened and rng.chance(0.2) { synthetic.silence } else { level }
-    sung = synthetic.song(1, 8, 1200.0 / 7.0, error: rng.float())
+    sung = synthetic.song(1, 8, equal_step, error: rng.float())
     rows.append(synthetic.bent(sung, (_, _) => cents))
   }
 

@@ -1,4 +1,4 @@
-import ./synthetic { Source, source }
+import ./synthetic { Source, equal_step, source }
 
 // True if there's just one bell for each source, and it's near the true center.
 fn recovers(seed: Int, sources: [Source], strays: Size = 0) -> Bool {
@@ -28,7 +28,7 @@ test "a dozen intervals can show two bells" {
 }
 
 test "a scale of seven equal steps has seven bells" {
-  steps = List.filled_by(7, step => source(1200.0 / 7.0 * F64(step + 1), 20.0, 30))
+  steps = List.filled_by(7, step => source(equal_step * F64(step + 1), 20.0, 30))
   expect recovers(each(0..3), steps, strays: 10)
 }
 

@@ -1,7 +1,7 @@
 // These tests run the real main on habits that change as a performance goes on.
 import server/scenarios { CommandResult, run_command }
-import ./feedback { file_of }
 import ./harness { sample, with_files }
+import ./synthetic { chord_table }
 
 // An octave and a third open and close this song, and widen by 20 and 8 cents.
 test "an interval that only opens and closes a song has its true change" with scenarios {
@@ -20,7 +20,7 @@ test "an interval that only opens and closes a song has its true change" with sc
     """
 
   archive = sample("opened_and_closed.csv")
-  with_files([("old.csv", archive), ("today.csv", file_of("110,,220"))], () => {
+  with_files([("old.csv", archive), ("today.csv", chord_table("110,,220"))], () => {
     expect run_command("--compare today.csv old.csv") == CommandResult { stdout: expected }
   })
 }
@@ -42,7 +42,7 @@ test "one song's change is put down to that song" with scenarios {
     """
 
   archive = sample("three_songs.csv")
-  with_files([("old.csv", archive), ("today.csv", file_of("110,,165.004"))], () => {
+  with_files([("old.csv", archive), ("today.csv", chord_table("110,,165.004"))], () => {
     expect run_command("--compare today.csv old.csv") == CommandResult { stdout: expected }
   })
 }

@@ -22,6 +22,9 @@ pub fn sizes(seed: Int, sources: [Source], strays: Size = 0) -> List<Millicents>
   drawn.map(millicents)
 }
 
+// A step of the scale that has seven equal ones to the octave, in cents.
+pub const equal_step = 1200.0 / 7.0
+
 // A song in a scale of equal steps, as rows of bass, middle and top in cents above 110 Hz. The bass
 // wanders by step, under a stack of two thirds. Each note is off by about `error` cents.
 pub fn song(seed: Int, chords: Size, step: F64, error: F64) -> List<List<F64>> {
@@ -36,6 +39,9 @@ pub fn song(seed: Int, chords: Size, step: F64, error: F64) -> List<List<F64>> {
 
 const uneven_scale = [0, 204, 350, 498, 702, 860, 1010]
 
+// How many cents above its first note a degree of the uneven scale is, in any octave.
+pub fn uneven_degree(degree: Int) -> F64 { F64(degree / 7 * 1200 + uneven_scale[degree % 7]) }
+
 // How many steps the middle and the top are above the bass.
 const shapes = [(2, 4), (2, 4), (3, 4), (4, 7)]
 
@@ -46,7 +52,7 @@ pub fn varied_song(seed: Int, chords: Size, error: F64) -> List<List<F64>> {
     degree = (degree + rng.between(-1, 1)).clamp(0, 4)
     (middle, top) = shapes[rng.below(shapes.size)]
     degrees = [degree, degree + middle, degree + top]
-    rows.push(degrees.map(it => F64(it / 7 * 1200 + uneven_scale[it % 7]) + error * rng.normal()))
+    rows.push(degrees.map(it => uneven_degree(it) + error * rng.normal()))
   }
 
   rows
@@ -65,4 +71,18 @@ pub fn bent(rows: [List<F64>], cents: fn(F64, Int) -> F64) -> List<List<F64>> {
 pub fn as_table(rows: [List<F64>]) -> Text {
   lines = rows.map(row => row.map(cents => "{110.0 * (cents / 1200.0).exp2()}").join(","))
   "bass,middle,top\n{lines.join("\n")}\n"
+}
+
+// A file of chords in hertz, which are written here with spaces between them.
+pub fn chord_table(chords: Str) -> Text {
+  "bass,middle,top\n" + chords.words().map(it => "{it}\n").join("")
+}
+
+// The same, but each chord starts with a cell for its piece.
+pub fn tape_table(chords: Str) -> Text { "piece,{chord_table(chords)}" }
+
+// The rows of two passages, each of which goes up through four chords and down again.
+pub fn verse(chords: Str) -> Text {
+  rising = chords.words().map(chord => "{chord}\n")
+  (rising + rising.reversed()).join("").repeat(2)
 }

@@ -1,12 +1,10 @@
 // These tests run the real main on files that have several pieces.
 import server/scenarios { CommandResult, run_command }
 import ./harness { refusal, sample, section, with_files }
-
-// Makes a file of rows that are written with semicolons between them.
-fn file_of(rows: Str) -> Text { rows.replace(";", "\n") }
+import ./synthetic { chord_table, tape_table }
 
 test "a piece is called by its first line and its name, which is made safe" with scenarios {
-  tape = file_of("piece,bass,middle,top;,200,245,;\"a\u{1b}[2J\nb\",,,;,200,300,;Lile,200,400,")
+  tape = tape_table(",200,245,") + "\"a\u{1b}[2J\nb\",,,\n,200,300,\nLile,200,400,"
   with_files([("tape", tape)], () => {
     printed = run_command("tape").stdout
     expect printed.starts_with("Read 4 chords in 3 recordings.")
@@ -34,20 +32,19 @@ test "marking the example's change of key takes away its false rise" with scenar
 }
 
 test "a bad cell in a piece is refused with its file's own name and line" with scenarios {
-  tape =
-    file_of("piece,bass,middle,top;Lile,120,147,180;,132,162,198;Odoia,140,171,210;,155,19o,232")
+  tape = tape_table("Lile,120,147,180 ,132,162,198 Odoia,140,171,210 ,155,19o,232")
   with_files([("tape.csv", tape)], () => {
     expect run_command("tape.csv")
       == refusal("tape.csv: line 5: the middle has \"19o\", which isn't a frequency in hertz")
   })
 }
 
-const short_tape = "piece,bass,middle,top;Lile,200,245,300;,220,269.5,330;Odoia,180,220.5,270"
+const short_tape = "Lile,200,245,300 ,220,269.5,330 Odoia,180,220.5,270"
 
 test "a piece that's a copy of a file or of another piece is refused" with scenarios {
-  tape = file_of(short_tape)
-  song = file_of("bass,middle,top;180,220.5,270")
-  twice = file_of("{short_tape};a\u{1b}b,,,;,180,220.5,270")
+  tape = tape_table(short_tape)
+  song = chord_table("180,220.5,270")
+  twice = tape_table("{short_tape} a\u{1b}b,,, ,180,220.5,270")
   with_files([("tape", tape), ("song", song), ("twice", twice)], () => {
     odoia = "from line 4 (Odoia)"
     expect run_command(each("tape song", "--compare tape --compare song tape"))
@@ -60,13 +57,11 @@ test "a piece that's a copy of a file or of another piece is refused" with scena
 }
 
 test "a copy of a whole file is refused, however the two are marked" with scenarios {
-  tape = file_of(short_tape)
-  other = file_of(
-    each(
-      short_tape,
-      "bass,middle,top;200,245,300;220,269.5,330;180,220.5,270",
-      "piece,bass,middle,top;,200,245,300;Lile,220,269.5,330;,180,220.5,270",
-    )
+  tape = tape_table(short_tape)
+  other = each(
+    tape_table(short_tape),
+    chord_table("200,245,300 220,269.5,330 180,220.5,270"),
+    tape_table(",200,245,300 Lile,220,269.5,330 ,180,220.5,270"),
   )
 
   with_files([("tape", tape), ("other", other)], () => {
@@ -75,24 +70,21 @@ test "a copy of a whole file is refused, however the two are marked" with scenar
   })
 }
 
-const lile = "Lile,200,244.8,;,210,257.3,;,220,269.1,;,230,281.7,"
-const lile_ending = ",190,232.5,;,180,220.4,;,170,208.0,"
+const lile = "Lile,200,244.8, ,210,257.3, ,220,269.1, ,230,281.7,"
+const lile_ending = ",190,232.5, ,180,220.4, ,170,208.0,"
 
 test "a song is a copy though only the tape marks its change of key" with scenarios {
-  tape = file_of("piece,bass,middle,top;Odoia,150,,225;{lile};lower{lile_ending}")
-  song = """
-    bass,middle,top;200,244.8,;210,257.3,;220,269.1,;230,281.7,;190,232.5,;180,220.4,;170,208.0,
-    """
-
-  with_files([("tape.csv", tape), ("lile.csv", file_of(song))], () => {
+  tape = tape_table("Odoia,150,,225 {lile} lower{lile_ending}")
+  song = chord_table("200,244.8, 210,257.3, 220,269.1, 230,281.7, 190,232.5, 180,220.4, 170,208.0,")
+  with_files([("tape.csv", tape), ("lile.csv", song)], () => {
     expect run_command("tape.csv lile.csv")
       == refusal("lile.csv has the same frequencies as tape.csv from line 3 (Lile)")
   })
 }
 
 test "a song is a copy though only its own file marks its change of key" with scenarios {
-  tape = file_of("piece,bass,middle,top;Odoia,150,,225;{lile};{lile_ending}")
-  song = file_of("piece,bass,middle,top;{lile};lower{lile_ending}")
+  tape = tape_table("Odoia,150,,225 {lile} {lile_ending}")
+  song = tape_table("{lile} lower{lile_ending}")
   with_files([("tape.csv", tape), ("lile.csv", song)], () => {
     expect run_command("lile.csv tape.csv")
       == refusal("tape.csv from line 3 (Lile) has the same frequencies as lile.csv")
@@ -100,7 +92,7 @@ test "a song is a copy though only its own file marks its change of key" with sc
 }
 
 test "pieces with no usable interval are never copies" with scenarios {
-  tape = file_of("piece,bass,middle,top;a,,,;b,200,245,300;c,,,;d,,245,;e,,245,")
+  tape = tape_table("a,,, b,200,245,300 c,,, d,,245, e,,245,")
   with_files([("tape", tape)], () => {
     expect run_command("tape").stdout.starts_with("Read 5 chords in 5 recordings.")
   })

@@ -1,10 +1,10 @@
 import random { Rng }
 import ./recording { Recording }
-import ./synthetic
+import ./synthetic { equal_step }
 
 // The change in the bass-top fifth, if the top voice is bent by some cents at each position.
 fn change_with(seed: Int, chords: Size, error: F64, bend: fn(F64) -> F64) -> F64? {
-  rows = synthetic.song(seed, chords, 1200.0 / 7.0, error)
+  rows = synthetic.song(seed, chords, equal_step, error)
   bent = synthetic.bent(rows, (position, voice) => if voice == 2 { bend(position) } else { 0.0 })
   recordings = [Recording.parse("song", synthetic.as_table(bent))]
   change_in(intervals.find_all(recordings).filter(it => it.pair == :bass_top))?.cents
@@ -40,7 +40,7 @@ test "a slide is found in any voice, whatever the other voices and recordings do
   totals = each(slides)
   seed = each(0..3)
   recordings = List.filled_by(totals.size, at => {
-    rows = synthetic.song(10 * seed + at, 100, 1200.0 / 7.0, error: 5.0)
+    rows = synthetic.song(10 * seed + at, 100, equal_step, error: 5.0)
     bent = synthetic.bent(rows, (position, voice) => {
       if voice == slider { totals[at] * position } else { 0.0 }
     })
