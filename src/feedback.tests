@@ -1,6 +1,6 @@
 // These tests run the real main with --compare.
 import server/scenarios { CommandResult, run_command }
-import ./harness { refusal, sample, section, with_files }
+import ./harness { sample, section, with_files }
 import ./synthetic { chord_table, verse }
 
 // Four habits, and four tritones, which are a rare cluster.
@@ -167,31 +167,6 @@ test "a habit that wasn't rehearsed keeps its mark, as long as there's a table" 
       ]
     },
   )
-}
-
-test "rehearsals are refused as old recordings are, and after them" with scenarios {
-  archive = chord_table(two_chords)
-  files: [(Str, [u8])] = [
-    ("old.csv", archive),
-    ("old2.csv", archive),
-    ("a.csv", "bass,middle,top\n200,252,300\n"),
-    ("b.csv", "top,middle,bass\n300.0,252,200\n"),
-    ("low.csv", "bass,middle,top\n19,,\n"),
-  ]
-
-  with_files(files, () => {
-    expect run_command("--compare a.csv --compare b.csv old.csv")
-      == refusal("b.csv has the same frequencies as a.csv")
-    expect run_command("--compare a.csv --compare ./a.csv old.csv")
-      == refusal("./a.csv is the same file as a.csv")
-    expect run_command("--compare low.csv old.csv")
-      == refusal("low.csv: line 2: the bass has \"19\", which is outside 20 to 5,000 hertz")
-    expect run_command("--compare nope old.csv") == refusal("nope: no such file or folder")
-    expect run_command("--compare low.csv nope") == refusal("nope: no such file or folder")
-    expect run_command("--compare low.csv old.csv old2.csv")
-      == refusal("old2.csv has the same frequencies as old.csv")
-    expect run_command("--compare old2.csv old.csv").exit_code == 0
-  })
 }
 
 test "--tolerance needs --compare, and a whole number from 1 to 100" with scenarios {

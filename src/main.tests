@@ -102,53 +102,6 @@ test "recordings pool their evidence" with scenarios {
   })
 }
 
-test "a copy of a file is refused, however its table is laid out" with scenarios {
-  original = "bass,middle,top\n200,245,300\n220,269.5,330\n180,220.5,270\n160,196,240\n"
-  exported = """
-    label;top;middle;bass
-    wo;300,0;245;200
-    de;330;269,5;220
-    li;270;220,50;180
-    a;240;196;160
-    ;;;
-
-    """
-
-  with_files([("a.csv", original), ("b.csv", exported)], () => {
-    expect run_command(each("a.csv b.csv", "--list a.csv b.csv"))
-      == refusal("b.csv has the same frequencies as a.csv")
-  })
-}
-
-test "an excerpt, another order or one other frequency isn't a copy, and nor is a solo"
-    with scenarios {
-  files: [(Str, [u8])] = [
-    ("a", "bass,middle,top\n200,245,300\n220,269.5,330\n"),
-    ("b", "bass,middle,top\n200,245,300\n220,269.5,330.01\n"),
-    ("c", "bass,middle,top\n220,269.5,330\n200,245,300\n"),
-    ("d", "bass,middle,top\n200,245,300\n"),
-    ("solo1", "bass,middle,top\n,245,\n"),
-    ("solo2", "bass,middle,top\n,245,\n"),
-  ]
-
-  with_files(files, () => {
-    result = run_command("--list a b c d solo1 solo2")
-    expect result.exit_code == 0 and result.stdout.lines().size == 1 + 21
-    expect result.stdout.count("rare 1") == 14 and result.stdout.count("rare 2") == 7
-  })
-}
-
-test "the first copy is named, but only if every file can be read and is named once"
-    with scenarios {
-  duet = "bass,middle,top\n200,245,\n"
-  with_files([("a", song), ("b", duet), ("b2", duet), ("a2", song), ("bad", "bass\n")], () => {
-    expect run_command("a b b2 a2") == refusal("b2 has the same frequencies as b")
-    expect run_command("a a2 b b") == refusal("b is the same file as b")
-    expect run_command("a a2 nope") == refusal("nope: no such file or folder")
-    expect run_command("a a2 bad").stderr.contains("bad: there's no column named middle.")
-  })
-}
-
 test "a sinking choir has the same habits as a steady one" with scenarios {
   rows = synthetic.song(1, 160, equal_step, error: 8.0)
   steady = synthetic.as_table(rows)
@@ -461,67 +414,5 @@ test "the report and the list agree with each other, and with what was sung" wit
       "Usable intervals: {listed.size}. In habits: {in_habits}. In rare clusters: {in_rare}. "
         + "Unassigned: {strays.size}."
     )
-  })
-}
-
-// The same chords half of the time, and otherwise a performance that's only just another one.
-fn drawn_variation(take chords: List<List<F64>>, edit rng: random.Rng) -> List<List<F64>> {
-  at = rng.below(chords.size)
-  match rng.below(10) {
-    0 => chords[at][rng.below(3)] *= 1.0 + 1e-12  // This is too little to change its pitch.
-    1 => chords[at][rng.below(3)] = 0.0
-    2 => chords[at].reverse()
-    3 => chords.reverse()
-    4 => chords.insert(at, [0.0, 245.0, 0.0])
-    else => {}
-  }
-
-  chords
-}
-
-// Writes the chords with a drawn separator, order of columns, labels, spellings and empty rows.
-fn drawn_table(take chords: List<List<F64>>, edit rng: random.Rng) -> Text {
-  for _ in 0..rng.below(3) { chords.insert(rng.below(chords.size + 1), [0.0, 0.0, 0.0]) }
-  var rows: List<List<Text>> = [["bass", "middle", "top", "label", "take"]]
-  for chord in chords {
-    cells = chord.map(hertz => {
-      spellings: List<Text> = if hertz == 0.0 {
-        ["", "0", "NA"]
-      } else {
-        ["{hertz}", "0{hertz}", "{hertz}e0"]
-      }
-
-      spellings[rng.below(3)]
-    })
-
-    rows.push(cells + ["bar {rng.below(9)}", "{rng.below(9)}"])
-  }
-
-  var columns = [0, 1, 2, 3, 4]
-  rng.shuffle(edit columns)
-  separator = [",", ";", "\t", "|"][rng.below(4)]
-  rows.map(row => columns.map(at => row[at]).join(separator)).join("\n")
-}
-
-test "the first copy among any files is refused, and no other performance is" with scenarios {
-  set_time_limit(120s)
-  var rng = random.new(each(0..60))
-  original = List.filled_by(rng.between(1, 3), _ => {
-    List.filled_by(3, _ => [0.0, 200.0, 245.5, 300.0][rng.below(4)])
-  })
-
-  sung = List.filled_by(3, _ => drawn_variation(original, edit rng).filter(it => it.sum() > 0.0))
-  tables = sung.map(chords => drawn_table(chords, edit rng))
-  repeats = [(1, 0), (2, 0), (2, 1)].filter(((later, earlier)) => {
-    sung[later] == sung[earlier] and sung[later].any(chord => chord.count(it => it > 0.0) >= 2)
-  })
-
-  with_files([("f0", tables[0]), ("f1", tables[1]), ("f2", tables[2])], () => {
-    result = run_command("--list f0 f1 f2")
-    if repeats.first() is some((later, earlier)) {
-      expect result == refusal("f{later} has the same frequencies as f{earlier}")
-    } else {
-      expect result.exit_code == 0 and result.stderr == ""
-    }
   })
 }

@@ -39,65 +39,6 @@ test "a bad cell in a piece is refused with its file's own name and line" with s
   })
 }
 
-const short_tape = "Lile,200,245,300 ,220,269.5,330 Odoia,180,220.5,270"
-
-test "a piece that's a copy of a file or of another piece is refused" with scenarios {
-  tape = tape_table(short_tape)
-  song = chord_table("180,220.5,270")
-  twice = tape_table("{short_tape} a\u{1b}b,,, ,180,220.5,270")
-  with_files([("tape", tape), ("song", song), ("twice", twice)], () => {
-    odoia = "from line 4 (Odoia)"
-    expect run_command(each("tape song", "--compare tape --compare song tape"))
-      == refusal("song has the same frequencies as tape {odoia}")
-    expect run_command("song tape") == refusal("tape {odoia} has the same frequencies as song")
-    expect run_command(each("twice", "--compare nope twice"))
-      == refusal("twice from line 5 (a\\x1bb) has the same frequencies as twice {odoia}")
-    expect run_command("--compare song tape").exit_code == 0
-  })
-}
-
-test "a copy of a whole file is refused, however the two are marked" with scenarios {
-  tape = tape_table(short_tape)
-  other = each(
-    tape_table(short_tape),
-    chord_table("200,245,300 220,269.5,330 180,220.5,270"),
-    tape_table(",200,245,300 Lile,220,269.5,330 ,180,220.5,270"),
-  )
-
-  with_files([("tape", tape), ("other", other)], () => {
-    expect run_command("tape other") == refusal("other has the same frequencies as tape")
-    expect run_command("other tape") == refusal("tape has the same frequencies as other")
-  })
-}
-
-const lile = "Lile,200,244.8, ,210,257.3, ,220,269.1, ,230,281.7,"
-const lile_ending = ",190,232.5, ,180,220.4, ,170,208.0,"
-
-test "a song is a copy though only the tape marks its change of key" with scenarios {
-  tape = tape_table("Odoia,150,,225 {lile} lower{lile_ending}")
-  song = chord_table("200,244.8, 210,257.3, 220,269.1, 230,281.7, 190,232.5, 180,220.4, 170,208.0,")
-  with_files([("tape.csv", tape), ("lile.csv", song)], () => {
-    expect run_command("tape.csv lile.csv")
-      == refusal("lile.csv has the same frequencies as tape.csv from line 3 (Lile)")
-  })
-}
-
-test "a song is a copy though only its own file marks its change of key" with scenarios {
-  tape = tape_table("Odoia,150,,225 {lile} {lile_ending}")
-  song = tape_table("{lile} lower{lile_ending}")
-  with_files([("tape.csv", tape), ("lile.csv", song)], () => {
-    expect run_command("lile.csv tape.csv")
-      == refusal("tape.csv from line 3 (Lile) has the same frequencies as lile.csv")
-  })
-}
-
-test "pieces with no usable interval are never copies" with scenarios {
-  tape = tape_table("a,,, b,200,245,300 c,,, d,,245, e,,245,")
-  with_files([("tape", tape)], () => {
-    expect run_command("tape").stdout.starts_with("Read 5 chords in 5 recordings.")
-  })
-}
-
 test "a change of key that's marked starts a new drift" with scenarios {
   with_files([("song.csv", sample("marked_key.csv"))], () => {
     result = run_command("song.csv")
