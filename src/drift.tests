@@ -1,4 +1,6 @@
 import random
+import server/scenarios { run_command }
+import ./harness { section, with_files }
 import ./recording { Recording }
 import ./synthetic { equal_step }
 
@@ -344,4 +346,50 @@ test "a chord has its own passage's drift" {
 test "two voices can show a drift, and one can't" {
   expect shared_drift([-20, none, -14], -10) == -14
   expect shared_drift([-20, none, none], -10) is none
+}
+
+test "a sinking choir has the same habits as a steady one" with scenarios {
+  rows = synthetic.song(1, 160, equal_step, error: 8.0)
+  steady = synthetic.as_table(rows)
+  sinking = synthetic.as_table(synthetic.bent(rows, (position, _) => -200.0 * position))
+  with_files([("steady", steady), ("sinking", sinking)], () => {
+    habits = section(run_command("steady").stdout, "TUNING HABITS")
+    expect habits.lines().size == 4
+    expect section(run_command("sinking").stdout, "TUNING HABITS") == habits
+  })
+}
+
+test "each recording has its own drift, which is taken out of its example chords" with scenarios {
+  // The second half is 30 cents flat. Its chords are the examples, since the first has no middle.
+  sunk = "bass,middle,top\n" + "200,,300\n".repeat(8) + "196.564,240.791,294.846\n".repeat(8)
+  level = "bass,middle,top\n" + "110,,165\n".repeat(16)
+  with_files([("sunk", sunk), ("level", level)], () => {
+    printed = run_command("sunk level").stdout
+    expect printed.contains(
+      "sunk:10  bass-middle  351.3  196.56 240.79 294.85  200.00 245.00 300.00"
+    )
+    expect section(printed, "SHARED DRIFT").lines()[1..] == [
+      "sunk: -30 by line 10. Known in 2 of 2 passages.",
+      "  from line  2   10",
+      "  drift      0  -30",
+      "level: 0 by line 10. Known in 2 of 2 passages.",
+      "  from line  2  10",
+      "  drift      0   0",
+    ]
+  })
+}
+
+test "a choir that drops too far at once keeps its habits, and its drift is unknown"
+    with scenarios {
+  rows = synthetic.song(1, 160, equal_step, error: 8.0)
+  dropping = synthetic.bent(rows, (position, _) => if position < 0.5 { 0.0 } else { -80.0 })
+  steady = synthetic.as_table(rows)
+  drop = synthetic.as_table(dropping)
+  with_files([("steady", steady), ("drop", drop)], () => {
+    printed = run_command("drop").stdout
+    expect section(printed, "TUNING") == section(run_command("steady").stdout, "TUNING")
+    expect section(printed, "SHARED DRIFT").lines()[1]
+      == "drop: -2 by line 74. Known in 9 of 20 passages. Unknown from line 82 on."
+    expect run_command("--list drop").stdout.lines()[241..].all(row => row.split(',').get(5) == "")
+  })
 }

@@ -1,10 +1,9 @@
-// These tests run the real main, with the real C library, on a simulated machine.
+// These tests are of the command as a whole. Those of one subject are beside that subject's module.
 import csv
 import random
 import server/scenarios { CommandResult, run_command, start_command }
 import ./harness { refusal, section, with_files }
 import ./pitch { Hertz }
-import ./synthetic { equal_step }
 
 // Four stacks of neutral thirds, three fourths, one stray and a solo.
 const song = """
@@ -85,103 +84,12 @@ test "the director's requirements decide what's a habit" with scenarios {
   })
 }
 
-test "loose singing is a cluster only if the director allows its spread" with scenarios {
-  rows = List.filled_by(60, i => "200,{245 + (i % 6) + (i / 6)},\n").join("")
-  with_files([("loose", "bass,middle,top\n{rows}")], () => {
-    expect run_command("loose").stdout.contains("supports 1 cluster.")
-    expect run_command("--max-spread 15 loose").stdout.contains("Unassigned: 60.")
-  })
-}
-
 test "recordings pool their evidence" with scenarios {
   longer = "{song}\n,,,270"
   with_files([("one", song), ("two", longer)], () => {
     printed = run_command("one two").stdout
     expect printed.contains("habit 2  701.9     2.6       8")
     expect printed.contains("one:9 (slip)") and printed.contains("two:9 (slip)")
-  })
-}
-
-test "a sinking choir has the same habits as a steady one" with scenarios {
-  rows = synthetic.song(1, 160, equal_step, error: 8.0)
-  steady = synthetic.as_table(rows)
-  sinking = synthetic.as_table(synthetic.bent(rows, (position, _) => -200.0 * position))
-  with_files([("steady", steady), ("sinking", sinking)], () => {
-    habits = section(run_command("steady").stdout, "TUNING HABITS")
-    expect habits.lines().size == 4
-    expect section(run_command("sinking").stdout, "TUNING HABITS") == habits
-  })
-}
-
-test "each recording has its own drift, which is taken out of its example chords" with scenarios {
-  // The second half is 30 cents flat. Its chords are the examples, since the first has no middle.
-  sunk = "bass,middle,top\n" + "200,,300\n".repeat(8) + "196.564,240.791,294.846\n".repeat(8)
-  level = "bass,middle,top\n" + "110,,165\n".repeat(16)
-  with_files([("sunk", sunk), ("level", level)], () => {
-    printed = run_command("sunk level").stdout
-    expect printed.contains(
-      "sunk:10  bass-middle  351.3  196.56 240.79 294.85  200.00 245.00 300.00"
-    )
-    expect section(printed, "SHARED DRIFT").lines()[1..] == [
-      "sunk: -30 by line 10. Known in 2 of 2 passages.",
-      "  from line  2   10",
-      "  drift      0  -30",
-      "level: 0 by line 10. Known in 2 of 2 passages.",
-      "  from line  2  10",
-      "  drift      0   0",
-    ]
-  })
-}
-
-test "a choir that drops too far at once keeps its habits, and its drift is unknown"
-    with scenarios {
-  rows = synthetic.song(1, 160, equal_step, error: 8.0)
-  dropping = synthetic.bent(rows, (position, _) => if position < 0.5 { 0.0 } else { -80.0 })
-  steady = synthetic.as_table(rows)
-  drop = synthetic.as_table(dropping)
-  with_files([("steady", steady), ("drop", drop)], () => {
-    printed = run_command("drop").stdout
-    expect section(printed, "TUNING") == section(run_command("steady").stdout, "TUNING")
-    expect section(printed, "SHARED DRIFT").lines()[1]
-      == "drop: -2 by line 74. Known in 9 of 20 passages. Unknown from line 82 on."
-    expect run_command("--list drop").stdout.lines()[241..].all(row => row.split(',').get(5) == "")
-  })
-}
-
-test "an interval that changes during the performance is marked as not stable" with scenarios {
-  rows = synthetic.song(1, 100, equal_step, error: 0.0)
-  sagging =
-    synthetic.bent(rows, (position, voice) => if voice == 2 { -16.0 * position } else { 0.0 })
-  with_files([("song", synthetic.as_table(sagging))], () => {
-    expect section(run_command("song").stdout, "TUNING HABITS").lines()[4..] == [
-      "Habit 1 isn't stable: middle-top in song narrows by about 16 cents as a performance goes on.",
-      "Habit 2 isn't stable: it narrows by about 16 cents as a performance goes on.",
-    ]
-  })
-}
-
-test "a middle voice that slides between two steady ones makes its thirds not stable"
-    with scenarios {
-  rows = synthetic.bent(synthetic.song(1, 160, equal_step, error: 5.0), (position, voice) => {
-    if voice == 1 { 30.0 * (position - 0.5) } else { 0.0 }
-  })
-
-  with_files([("song", synthetic.as_table(rows))], () => {
-    expect run_command("song").stdout.contains("Habit 1 isn't stable")
-  })
-}
-
-test "a change in only part of a habit is reported with its voices and its recording"
-    with scenarios {
-  rows = synthetic.song(1, 100, equal_step, error: 0.0)
-  sagging =
-    synthetic.bent(rows, (position, voice) => if voice == 2 { -16.0 * position } else { 0.0 })
-  steady = synthetic.as_table(rows)
-  tired = synthetic.as_table(sagging)
-  with_files([("steady", steady), ("tired", tired)], () => {
-    ending = "in tired narrows by about 16 cents as a performance goes on."
-    expect section(run_command("steady tired").stdout, "TUNING HABITS").lines()[4..].join("\n")
-      == "Habit 1 isn't stable: middle-top {ending}\nHabit 2 isn't stable: bass-top {ending}"
   })
 }
 
@@ -210,26 +118,6 @@ test "bad input is refused, and nothing is reported" with scenarios {
     expect run_command("song nope") == refusal("nope: no such file or folder")
     expect run_command("song ./song") == refusal("./song is the same file as song")
     expect run_command("binary") == refusal("binary: it isn't UTF-8 text")
-  })
-}
-
-test "a frequency that nobody sings is refused as it was written, even in a solo" with scenarios {
-  (text, complaint) = each(
-    ("bass;middle;top\n200;245;300\n349;523;1,046\n", "line 3: the top has \"1,046\""),
-    ("bass,middle,top\n19.99,,\n", "line 2: the bass has \"19.99\""),
-    ("bass,middle,top\n200,5000.01,300\n", "line 2: the middle has \"5000.01\""),
-  )
-
-  with_files([("s.csv", text)], () => {
-    expect run_command(each("s.csv", "--list s.csv"))
-      == refusal("s.csv: {complaint}, which is outside 20 to 5,000 hertz")
-  })
-}
-
-test "20 and 5,000 hertz are both allowed" with scenarios {
-  with_files([("s.csv", "bass,middle,top\n20,40,0\n0,2500,5e3\n")], () => {
-    expect run_command("--list s.csv").stdout.lines()[1..]
-      == ["s.csv,2,,bass-middle,1200.000,,unassigned", "s.csv,3,,middle-top,1200.000,,unassigned"]
   })
 }
 

@@ -1,3 +1,6 @@
+import server/scenarios { run_command }
+import ./harness { refusal, with_files }
+
 fn frequencies_in(text: Str) -> List<List<F64>> {
   Recording.parse("song", text).chords
     .map(chord => chord.notes.map(note => F64(note?.hertz else -1.0)))
@@ -229,4 +232,24 @@ test "any frequencies read back as they were written" (rows: List<(Hertz, Hertz,
   lines = rows.map(((bass, middle, top)) => "{bass},{middle},{top}\n")
   expect frequencies_in("bass,middle,top\n{lines.join("")}")
     == rows.map(((bass, middle, top)) => copy [F64(bass), F64(middle), F64(top)][..])
+}
+
+test "a frequency that nobody sings is refused as it was written, even in a solo" with scenarios {
+  (text, complaint) = each(
+    ("bass;middle;top\n200;245;300\n349;523;1,046\n", "line 3: the top has \"1,046\""),
+    ("bass,middle,top\n19.99,,\n", "line 2: the bass has \"19.99\""),
+    ("bass,middle,top\n200,5000.01,300\n", "line 2: the middle has \"5000.01\""),
+  )
+
+  with_files([("s.csv", text)], () => {
+    expect run_command(each("s.csv", "--list s.csv"))
+      == refusal("s.csv: {complaint}, which is outside 20 to 5,000 hertz")
+  })
+}
+
+test "20 and 5,000 hertz are both allowed" with scenarios {
+  with_files([("s.csv", "bass,middle,top\n20,40,0\n0,2500,5e3\n")], () => {
+    expect run_command("--list s.csv").stdout.lines()[1..]
+      == ["s.csv,2,,bass-middle,1200.000,,unassigned", "s.csv,3,,middle-top,1200.000,,unassigned"]
+  })
 }

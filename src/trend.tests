@@ -1,6 +1,8 @@
 import random { Rng }
+import server/scenarios { CommandResult, run_command }
+import ./harness { sample, section, with_files }
 import ./recording { Recording }
-import ./synthetic { equal_step }
+import ./synthetic { chord_table, equal_step }
 
 // The change in the bass-top fifth, if the top voice is bent by some cents at each position.
 fn change_with(seed: Int, chords: Size, error: F64, bend: fn(F64) -> F64) -> F64? {
@@ -226,4 +228,94 @@ test "a change of 30 cents in 60 chords is found at least nine times in ten" {
 test "the chance agrees with a printed table of Student's t, and doesn't fall short of it" {
   (t, freedom) = each((4.3178, 12), (-4.1405, 14), (3.6460, 30), (3.3735, 120))
   expect 0.000999 < chance_beyond(t, freedom) < 0.00103
+}
+
+test "an interval that changes during the performance is marked as not stable" with scenarios {
+  rows = synthetic.song(1, 100, equal_step, error: 0.0)
+  sagging =
+    synthetic.bent(rows, (position, voice) => if voice == 2 { -16.0 * position } else { 0.0 })
+  with_files([("song", synthetic.as_table(sagging))], () => {
+    expect section(run_command("song").stdout, "TUNING HABITS").lines()[4..] == [
+      "Habit 1 isn't stable: middle-top in song narrows by about 16 cents as a performance goes on.",
+      "Habit 2 isn't stable: it narrows by about 16 cents as a performance goes on.",
+    ]
+  })
+}
+
+test "a middle voice that slides between two steady ones makes its thirds not stable"
+    with scenarios {
+  rows = synthetic.bent(synthetic.song(1, 160, equal_step, error: 5.0), (position, voice) => {
+    if voice == 1 { 30.0 * (position - 0.5) } else { 0.0 }
+  })
+
+  with_files([("song", synthetic.as_table(rows))], () => {
+    expect run_command("song").stdout.contains("Habit 1 isn't stable")
+  })
+}
+
+test "a change in only part of a habit is reported with its voices and its recording"
+    with scenarios {
+  rows = synthetic.song(1, 100, equal_step, error: 0.0)
+  sagging =
+    synthetic.bent(rows, (position, voice) => if voice == 2 { -16.0 * position } else { 0.0 })
+  steady = synthetic.as_table(rows)
+  tired = synthetic.as_table(sagging)
+  with_files([("steady", steady), ("tired", tired)], () => {
+    ending = "in tired narrows by about 16 cents as a performance goes on."
+    expect section(run_command("steady tired").stdout, "TUNING HABITS").lines()[4..].join("\n")
+      == "Habit 1 isn't stable: middle-top {ending}\nHabit 2 isn't stable: bass-top {ending}"
+  })
+}
+
+test "a habit is followed through each piece, which is named if it isn't stable" with scenarios {
+  // The fifth widens in Lile, and narrows by more in Odoia.
+  with_files([("tape.csv", sample("opposite_slides.csv"))], () => {
+    result = run_command("tape.csv")
+    expect result.stdout.contains("bass-top in tape.csv from line 26 (Odoia) narrows by about 35")
+    expect result == CommandResult { stdout: sample("opposite_slides.out") }
+  })
+}
+
+// An octave and a third open and close this song, and widen by 20 and 8 cents.
+test "an interval that only opens and closes a song has its true change" with scenarios {
+  expected = """
+    Compared 1 chord with 3 habits. In tune is within 25 cents.
+    Usable intervals: 1. Narrow: 0. In tune: 1. Wide: 0. Unmatched: 0.
+
+    AGAINST THE HABITS
+             voices    target    sung  narrow  in tune  wide
+    habit 3  bass-top  1200.0  1200.0       0        1     0
+    Habit 3 isn't stable: it widens by about 20 cents as a performance goes on.
+
+    SHARED DRIFT (cents from the opening pitch; minus is flat)
+    today.csv: unknown, since too few notes come back.
+
+    """
+
+  archive = sample("opened_and_closed.csv")
+  with_files([("old.csv", archive), ("today.csv", chord_table("110,,220"))], () => {
+    expect run_command("--compare today.csv old.csv") == CommandResult { stdout: expected }
+  })
+}
+
+// Three songs of 100 fifths. Only Odoia's widens, by 40 cents.
+test "one song's change is put down to that song" with scenarios {
+  expected = """
+    Compared 1 chord with 1 habit. In tune is within 25 cents.
+    Usable intervals: 1. Narrow: 0. In tune: 1. Wide: 0. Unmatched: 0.
+
+    AGAINST THE HABITS
+             voices    target   sung  narrow  in tune  wide
+    habit 1  bass-top   700.0  702.0       0        1     0
+    Habit 1 isn't stable: bass-top in old.csv from line 102 (Odoia) widens by about 40 cents as a performance goes on.
+
+    SHARED DRIFT (cents from the opening pitch; minus is flat)
+    today.csv: unknown, since too few notes come back.
+
+    """
+
+  archive = sample("three_songs.csv")
+  with_files([("old.csv", archive), ("today.csv", chord_table("110,,165.004"))], () => {
+    expect run_command("--compare today.csv old.csv") == CommandResult { stdout: expected }
+  })
 }
