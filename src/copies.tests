@@ -1,6 +1,6 @@
 // These tests run the real main on songs that are given twice, and on others that only nearly are.
 import random { Rng }
-import server/scenarios { run_command }
+import server/scenarios { CommandResult, run_command }
 import ./harness { refusal, with_files }
 import ./synthetic { chord_table, tape_table }
 
@@ -92,6 +92,38 @@ test "a song is a copy though only its own file marks its change of key" with sc
   })
 }
 
+const sung_twice = """
+  Lile,200,244.8, ,210,257.3, ,190,232.5, Odoia,150,,225 pause,,,
+  again,200,244.8, ,210,257.3, lower,190,232.5,
+  """
+
+test "a run of pieces is named by the first in which anyone sings" with scenarios {
+  with_files([("tape.csv", tape_table(sung_twice))], () => {
+    expect run_command("tape.csv") == refusal(
+      "tape.csv from line 7 (again) has the same frequencies as tape.csv from line 2 (Lile)"
+    )
+  })
+}
+
+test "a song counts twice if two tapes each mark a different change of key in it" with scenarios {
+  expected = """
+    file,line,label,voices,cents,drift,cluster
+    a.csv,3,,bass-middle,349.925,,rare 1
+    a.csv,4,,bass-middle,351.674,,rare 1
+    a.csv,5,,bass-middle,349.477,,rare 1
+    b.csv,3,,bass-middle,349.925,,rare 1
+    b.csv,4,,bass-middle,351.674,,rare 1
+    b.csv,5,,bass-middle,349.477,,rare 1
+
+    """
+
+  a = tape_table("Odoia,,300, Lile,200,244.8, lower,210,257.3, ,190,232.5,")
+  b = tape_table("Kviria,,310, Lile,200,244.8, ,210,257.3, lower,190,232.5,")
+  with_files([("a.csv", a), ("b.csv", b)], () => {
+    expect run_command("--list a.csv b.csv") == CommandResult { stdout: expected }
+  })
+}
+
 test "pieces with no usable interval are never copies" with scenarios {
   tape = tape_table("a,,, b,200,245,300 c,,, d,,245, e,,245,")
   with_files([("tape", tape)], () => {
@@ -133,6 +165,14 @@ test "rehearsals are refused as old recordings are, and after them" with scenari
     expect run_command("--compare low.csv old.csv old2.csv")
       == refusal("old2.csv has the same frequencies as old.csv")
     expect run_command("--compare old2.csv old.csv").exit_code == 0
+  })
+}
+
+test "a rehearsal that's named twice is refused before a run in an old recording" with scenarios {
+  today = chord_table("200,244.8, 210,257.3, 190,232.5,")
+  with_files([("tape.csv", tape_table(sung_twice)), ("today.csv", today)], () => {
+    expect run_command("--compare today.csv --compare ./today.csv tape.csv")
+      == refusal("./today.csv is the same file as today.csv")
   })
 }
 

@@ -1,6 +1,6 @@
 import random
-import server/scenarios { run_command }
-import ./harness { section, with_files }
+import server/scenarios { CommandResult, run_command }
+import ./harness { sample, section, with_files }
 import ./recording { Recording }
 import ./synthetic { equal_step }
 
@@ -391,5 +391,14 @@ test "a choir that drops too far at once keeps its habits, and its drift is unkn
     expect section(printed, "SHARED DRIFT").lines()[1]
       == "drop: -2 by line 74. Known in 9 of 20 passages. Unknown from line 82 on."
     expect run_command("--list drop").stdout.lines()[241..].all(row => row.split(',').get(5) == "")
+  })
+}
+
+test "a song that opens with a solo and ends with a jump has a drift only between them"
+    with scenarios {
+  with_files([("song.csv", sample("solo_opening.csv"))], () => {
+    result = run_command("song.csv")
+    expect result.stdout.contains("-20 by line 26. Known in 3 of 5 passages. Unknown from line 34")
+    expect result == CommandResult { stdout: sample("solo_opening.out") }
   })
 }

@@ -241,3 +241,29 @@ test "a rehearsal's name and labels can't send control codes, or run as formulas
     expect (printed + listed).bytes.all(byte => byte >= ' ' or byte == '\n')
   })
 }
+
+// The old recording's thirds have a spread of 25 cents, and its fifths one of 6.
+test "--max-spread decides which clusters a rehearsal is judged against" with scenarios {
+  expected = """
+    Compared 2 chords with 1 habit. In tune is within 25 cents.
+    Usable intervals: 2. Narrow: 0. In tune: 1. Wide: 0. Unmatched: 1.
+
+    AGAINST THE HABITS
+             voices    target   sung  narrow  in tune  wide
+    habit 1  bass-top   702.0  700.0       0        1     0
+
+    SHARED DRIFT (cents from the opening pitch; minus is flat)
+    today.csv: unknown, since too few notes come back.
+
+    UNMATCHED INTERVALS
+    chord        voices       cents
+    today.csv:2  bass-middle  350.0
+
+    """
+
+  today = chord_table("110,134.646, 110,,164.814")
+  with_files([("old.csv", sample("loose_thirds.csv")), ("today.csv", today)], () => {
+    expect run_command("--max-spread 15 --compare today.csv old.csv")
+      == CommandResult { stdout: expected }
+  })
+}

@@ -1,4 +1,4 @@
-import server/scenarios { run_command }
+import server/scenarios { CommandResult, run_command }
 import ./harness { refusal, with_files }
 
 fn frequencies_in(text: Str) -> List<List<F64>> {
@@ -251,5 +251,27 @@ test "20 and 5,000 hertz are both allowed" with scenarios {
   with_files([("s.csv", "bass,middle,top\n20,40,0\n0,2500,5e3\n")], () => {
     expect run_command("--list s.csv").stdout.lines()[1..]
       == ["s.csv,2,,bass-middle,1200.000,,unassigned", "s.csv,3,,middle-top,1200.000,,unassigned"]
+  })
+}
+
+test "a pitch tracker's table is read with its own columns and marks for silence" with scenarios {
+  rows = [
+    "Top\tconfidence\tBASS\tconfidence\tMiddle\tLabel",
+    "300\t1\t200\t1\tNA\two",
+    "--undefined--\t0\t200\t1\t245\tde",
+    "-\t0\tNaN\t0\t245\tli",
+    "400\t1\t0\t0\t200\t",
+  ]
+
+  expected = """
+    file,line,label,voices,cents,drift,cluster
+    s.tsv,2,wo,bass-top,701.955,,unassigned
+    s.tsv,3,de,bass-middle,351.339,,unassigned
+    s.tsv,5,,middle-top,1200.000,,unassigned
+
+    """
+
+  with_files([("s.tsv", "{rows.join("\n")}\n")], () => {
+    expect run_command("--list s.tsv") == CommandResult { stdout: expected }
   })
 }

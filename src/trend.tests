@@ -319,3 +319,30 @@ test "one song's change is put down to that song" with scenarios {
     expect run_command("--compare today.csv old.csv") == CommandResult { stdout: expected }
   })
 }
+
+test "a pair of voices that changes in every song is named without a song" with scenarios {
+  expected = """
+    Compared 1 chord with 1 habit. In tune is within 25 cents.
+    Usable intervals: 1. Narrow: 0. In tune: 1. Wide: 0. Unmatched: 0.
+
+    AGAINST THE HABITS
+             voices       target   sung  narrow  in tune  wide
+    habit 1  bass-middle   350.0  345.0       0        1     0
+    Habit 1 isn't stable: middle-top widens by about 24 cents as a performance goes on.
+
+    SHARED DRIFT (cents from the opening pitch; minus is flat)
+    today.csv: unknown, since too few notes come back.
+
+    """
+
+  files: [(Str, [u8])] = [
+    ("lile.csv", sample("rising_top.csv")),
+    ("odoia.csv", sample("rising_top_higher.csv")),
+    ("today.csv", chord_table("110,134.258,")),
+  ]
+
+  with_files(files, () => {
+    expect run_command("--compare today.csv lile.csv odoia.csv")
+      == CommandResult { stdout: expected }
+  })
+}
