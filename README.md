@@ -290,8 +290,8 @@ Of files and pieces:
   whole piece. So is either one that has just the chords of several whole pieces in a row elsewhere.
   Nothing else is refused as a copy. Rehearsals are only checked against each other.
 
-The tests use made-up singing whose true tuning is known, and no real recordings. REVIEWS.md has
-cases in which the statistics were found to go wrong, and test/reviews.py runs the mended ones.
+The tests use made-up singing whose true tuning is known, and no real recordings.
+- test/hard_songs.py runs songs on which the statistics once went wrong.
 - src/main.tests and test/known_tuning.py read the printed report and list back, and check them
   against each other and against plain arithmetic.
 - src/peaks.tests draws humps with no valley, close habits, and scales with a habit added.

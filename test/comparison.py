@@ -6,11 +6,11 @@ import collections
 import csv
 import decimal
 import math
-import os
 import random
 import re
-import subprocess
 import sys
+
+from program import run, write_table
 
 VOICES = ["bass", "middle", "top"]
 PAIRS = {"bass-middle": (0, 1), "middle-top": (1, 2), "bass-top": (0, 2)}
@@ -21,10 +21,6 @@ SHAPES = [(345, 702), (497, 702), (702, 702), (0, 0), (702, 350), (-200, 497), (
 
 # Sizes are in thousandths of a cent. `habit` and `target` are None if it's unmatched.
 Attempt = collections.namedtuple("Attempt", "voices size habit target verdict")
-
-
-def run(*arguments):
-    return subprocess.check_output([os.environ["PROGRAM"], *arguments], text=True, timeout=60)
 
 
 def expect_output(arguments, expected):
@@ -42,8 +38,7 @@ def write_recording(name, count, error, rng):
         if rng.random() < 0.05:
             cents[rng.randrange(3)] = rng.choice(cents)
         chords.append([round(110 * 2 ** (c / 1200), 3) * (rng.random() > 0.03) for c in cents])
-    with open(name, "w") as file:
-        file.write("bass,middle,top\n" + "".join("{},{},{}\n".format(*it) for it in chords))
+    write_table(name, ["{},{},{}".format(*it) for it in chords])
     return chords
 
 

@@ -1,27 +1,21 @@
 #!/usr/bin/env python3
 """Measures how often the built program reports something that isn't there."""
 import concurrent.futures
-import os
 import random
-import subprocess
+
+from program import report_on
 
 
-def report_on(name, sizes):
-    """The report on a duet that has these intervals, in cents."""
-    with open(name, "w") as file:
-        print("bass,middle,top", file=file)
-        for cents in sizes:
-            print(f"110,{110 * 2 ** (cents / 1200):.3f},", file=file)
-    report = subprocess.check_output([os.environ["PROGRAM"], name], text=True)
-    os.remove(name)
-    return report
+def duet(sizes):
+    """The rows of a duet that has these intervals, in cents."""
+    return [f"110,{110 * 2 ** (cents / 1200):.3f}," for cents in sizes]
 
 
 def reports_on(count, chords, draw):
     rng = random.Random(1)
-    recordings = [[draw(rng) for _ in range(chords)] for _ in range(count)]
+    recordings = [duet(draw(rng) for _ in range(chords)) for _ in range(count)]
     with concurrent.futures.ThreadPoolExecutor(4) as pool:
-        return list(pool.map(report_on, [f"{at}.csv" for at in range(count)], recordings))
+        return list(pool.map(report_on, recordings, [f"{at}.csv" for at in range(count)]))
 
 
 def expect_rare(words, reports, max_share):

@@ -4,11 +4,11 @@ its report and its list against Python's own arithmetic."""
 import collections
 import csv
 import math
-import os
 import random
 import re
 import statistics
-import subprocess
+
+from program import run, write_table
 
 CHORDS_PER_RECORDING = 20_000
 DRIFTS = {"a.csv": -240, "b.csv": 0, "c.csv": 130}
@@ -19,24 +19,19 @@ PAIRS = {"bass-middle": (0, 1), "middle-top": (1, 2), "bass-top": (0, 2)}
 
 def write_recording(name, drift, rng):
     """Returns the size of each usable interval, by its file, line and voices."""
-    gaps = {}
-    with open(name, "w") as file:
-        print("bass,middle,top", file=file)
-        for at in range(CHORDS_PER_RECORDING):
-            bass = rng.randrange(5) * 1200 / 7 + drift * at / CHORDS_PER_RECORDING
-            cents = [bass + above + rng.gauss(0, 8) for above in (0, *rng.choice(SHAPES))]
-            if rng.random() < 0.01:
-                cents[1] = bass + rng.uniform(0, 704)
-            hertz = [round(110 * 2 ** (c / 1200), 3) if rng.random() > 0.03 else 0 for c in cents]
-            print(*hertz, sep=",", file=file)
-            for voices, (one, other) in PAIRS.items():
-                if hertz[one] and hertz[other]:
-                    gaps[name, at + 2, voices] = abs(1200 * math.log2(hertz[one] / hertz[other]))
+    gaps, rows = {}, []
+    for at in range(CHORDS_PER_RECORDING):
+        bass = rng.randrange(5) * 1200 / 7 + drift * at / CHORDS_PER_RECORDING
+        cents = [bass + above + rng.gauss(0, 8) for above in (0, *rng.choice(SHAPES))]
+        if rng.random() < 0.01:
+            cents[1] = bass + rng.uniform(0, 704)
+        hertz = [round(110 * 2 ** (c / 1200), 3) if rng.random() > 0.03 else 0 for c in cents]
+        rows.append(",".join(map(str, hertz)))
+        for voices, (one, other) in PAIRS.items():
+            if hertz[one] and hertz[other]:
+                gaps[name, at + 2, voices] = abs(1200 * math.log2(hertz[one] / hertz[other]))
+    write_table(name, rows)
     return gaps
-
-
-def run(*options):
-    return subprocess.check_output([os.environ["PROGRAM"], *options, *DRIFTS], text=True)
 
 
 rng = random.Random(1)
@@ -47,7 +42,7 @@ for name, drift in DRIFTS.items():
 # Each usable interval is listed once, at the size that was sung.
 clusters = collections.defaultdict(list)
 unlisted = set(gaps)
-for row in csv.DictReader(run("--list").splitlines()):
+for row in csv.DictReader(run("--list", *DRIFTS).splitlines()):
     key = row["file"], int(row["line"]), row["voices"]
     unlisted.remove(key)
     assert abs(float(row["cents"]) - gaps[key]) < 0.0011, row
@@ -55,7 +50,7 @@ for row in csv.DictReader(run("--list").splitlines()):
 assert not unlisted
 
 # The report's figures are those of the listed intervals, and they're the true ones.
-report = run()
+report = run(*DRIFTS)
 habits = re.findall(r"^(habit \d+) +([\d.]+) +([\d.]+) +(\d+) ", report, re.M)
 assert len(habits) == len(HABITS), habits
 for (title, center, spread, chords), true_center in zip(habits, HABITS):

@@ -2,10 +2,10 @@
 """Checks that a marked tape reads just as if it had been cut into files, and that its intervals,
 clusters and verdicts are those of the same tape with no marks."""
 import csv
-import os
 import random
 import re
-import subprocess
+
+from program import refusal_of, run, write_table
 
 SHAPES = [(0, 347, 704), (0, 497, 704)]  # The voices, in cents above the bass.
 NAMES = ["Lile", "lile", "Odoia", "lower key"]
@@ -27,11 +27,6 @@ def sing(length, rng):
     return chords
 
 
-def write(name, heading, rows):
-    with open(name, "w") as file:
-        print(heading, *rows, sep="\n", file=file)
-
-
 def write_tape(lengths, rng):
     """Writes tape.csv, plain.csv with no marks, and a file for each piece. Blank lines keep each
     chord on the same line in all of them. Returns each piece's title, by the name of its file."""
@@ -43,18 +38,14 @@ def write_tape(lengths, rng):
         titles[f"cut{number}.csv"] = title if len(lengths) > 1 else "tape.csv"
 
         chords = sing(length, rng)
-        write(f"cut{number}.csv", "bass,middle,top", [""] * len(plain) + chords)
+        write_table(f"cut{number}.csv", [""] * len(plain) + chords)
         cells = [name] + [rng.choice([name, ""]) for _ in chords[1:]]
         marked += [f"{chord},{rng.choice(['', ' '])}{cell}" for chord, cell in zip(chords, cells)]
         plain += chords
 
-    write("tape.csv", "bass,middle,top,piece", marked)
-    write("plain.csv", "bass,middle,top", plain)
+    write_table("tape.csv", marked, "bass,middle,top,piece")
+    write_table("plain.csv", plain)
     return titles
-
-
-def run(*arguments):
-    return subprocess.check_output([os.environ["PROGRAM"], *arguments], text=True, timeout=120)
 
 
 def unpadded(printed):
@@ -95,7 +86,7 @@ def check(titles, given):
 
 
 rng = random.Random(1)
-write("old.csv", "bass,middle,top", sing(60, rng))
+write_table("old.csv", sing(60, rng))
 
 seen = ""
 for _ in range(30):
@@ -112,8 +103,7 @@ assert printed.startswith("Read 300,000 chords in 100 recordings.")
 
 # On a tape of 300,000 chords in 60,000 pieces, a song that's marked in three is still found.
 rows = [f"{at // 5},{100 + at / 1000},500," for at in range(300_000)]
-write("tape.csv", "piece,bass,middle,top", rows)
-write("song.csv", "take,bass,middle,top", rows[200_000:200_015])
-command = [os.environ["PROGRAM"], "tape.csv", "song.csv"]
-refusal = subprocess.run(command, capture_output=True, text=True, timeout=60).stderr
+write_table("tape.csv", rows, "piece,bass,middle,top")
+write_table("song.csv", rows[200_000:200_015], "take,bass,middle,top")
+refusal = refusal_of("tape.csv", "song.csv")
 assert refusal.endswith("song.csv has the same frequencies as tape.csv from line 200002 (40000)\n")

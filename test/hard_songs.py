@@ -1,15 +1,9 @@
 #!/usr/bin/env python3
-"""Runs the built program on the songs of bugs 1 to 5 in REVIEWS.md."""
-import os
+"""Runs the built program on songs whose habits, drift or change are easy to get wrong."""
 import random
 import re
-import subprocess
 
-
-def report_on(rows, heading="bass,middle,top"):
-    with open("s.csv", "w") as file:
-        print(heading, *rows, sep="\n", file=file)
-    return subprocess.check_output([os.environ["PROGRAM"], "s.csv"], text=True)
+from program import report_on
 
 
 def habits_in(report):
@@ -94,5 +88,5 @@ def tape(songs):
 
 # With more steady songs, three of its outermost fifths are unassigned, and so don't count.
 for songs, cents in [(3, 48), (4, 46), (5, 46)]:
-    report = report_on(tape(songs), "piece,bass,middle,top")
+    report = report_on(tape(songs), heading="piece,bass,middle,top")
     assert f"bass-top in s.csv from line 202 (song 3) widens by about {cents} " in report, report
