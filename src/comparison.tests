@@ -1,11 +1,13 @@
+import ./synthetic { recording_of }
+
 // Eight stacks of neutral thirds, and three fourths, which are too few to be a habit.
 fn archive() -> Findings {
   table_text = "bass,middle,top\n" + "200,245,300\n".repeat(8) + "150,200,\n".repeat(3)
-  Findings.of([Recording.parse("old", table_text)], 8, 50.0)
+  Findings.of([recording_of(table_text)], 8, 50.0)
 }
 
 fn compared(rows: Str) -> Comparison {
-  Comparison.of(archive(), [Recording.parse("today", "bass,middle,top\n{rows}")], 25)
+  Comparison.of(archive(), [recording_of("bass,middle,top\n{rows}")], 25)
 }
 
 test "each interval is counted once, and a rare cluster is no target" {

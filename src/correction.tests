@@ -1,12 +1,13 @@
-import ./recording { Note, Recording }
+import ./recording { Note }
 import ./standard { Tolerance }
+import ./synthetic { recording_of }
 import ./tuning { Tuning }
 
 // Habits of 60, 351 and 702 cents, which the bass and the middle sang.
 const duets = "200,207.052985,\n200,244.952158,\n200,300.007798,\n"
 
 fn standard_from(rows: Str, tolerance: Tolerance) -> Standard {
-  sung = intervals.find_all([Recording.parse("old", "bass,middle,top\n{rows.repeat(8)}")])
+  sung = intervals.find_all([recording_of("bass,middle,top\n{rows.repeat(8)}")])
   Standard.of(Tuning.find(sung, 8, 50.0), tolerance)
 }
 

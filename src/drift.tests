@@ -1,11 +1,10 @@
 import random
 import server/scenarios { CommandResult, run_command }
 import ./harness { sample, section, with_files }
-import ./recording { Recording }
-import ./synthetic { equal_step }
+import ./synthetic { equal_step, recording_of }
 
 fn passages_of(rows: [List<F64>]) -> List<Passage> {
-  track(Recording.parse("song", synthetic.as_table(rows)).chords)
+  track(recording_of(synthetic.as_table(rows)).chords)
 }
 
 // Each note's error, and how far off a passage may then be. With no error, what's left comes from
@@ -112,7 +111,7 @@ test "a slide that goes on through a solo is picked up after it" {
 
 test "after an opening solo, drift is measured from where the choir comes in" {
   rows = ",245,\n".repeat(16) + "200,245,300\n".repeat(8) + "196.564,240.791,294.846\n".repeat(8)
-  passages = track(Recording.parse("song", "bass,middle,top\n{rows}").chords)
+  passages = track(recording_of("bass,middle,top\n{rows}").chords)
   expect passages.map(passage => passage.drift) == [none, none, 0, -30]
 }
 
@@ -183,7 +182,7 @@ test "a short aimless song has no drift either" {
 
 test "a long closing solo doesn't erase the choir's drift" {
   rows = "200,245,300\n".repeat(8) + "196.564,240.791,294.846\n".repeat(8) + ",240,\n".repeat(24)
-  passages = track(Recording.parse("song", "bass,middle,top\n{rows}").chords)
+  passages = track(recording_of("bass,middle,top\n{rows}").chords)
   expect passages.map(passage => passage.drift) == [0, -30, none, none, none]
 }
 

@@ -1,5 +1,7 @@
+import ./synthetic { recording_of }
+
 fn intervals_in(tables: [Text]) -> List<(Int, Int, Pair, Int)> {
-  recordings = tables.map(rows => Recording.parse("song", "bass,middle,top\n{rows}"))
+  recordings = tables.map(rows => recording_of("bass,middle,top\n{rows}"))
   find_all(recordings).map(it => (Int(it.place.recording), Int(it.place.chord), it.pair, it.size))
 }
 

@@ -48,9 +48,9 @@ Options is cli.Cli {
 // A case's text is the message for the user.
 type Failure = bad_input(Text) | output_lost(Text) | reader_left
 
-fn read_recording(file: cli.File) -> Recording {
+fn read_recording(file: cli.File, number: Size) -> Recording {
   text = io.read_text(file.path()) catch e { fail Failure.bad_input(e.unquoted()) }
-  Recording.parse(file.text(), text) catch e {
+  Recording.parse(file.text(), number, text) catch e {
     fail Failure.bad_input("{file.text()}: {e.message()}")
   }
 }
@@ -106,8 +106,7 @@ fn read_group(files: [cli.File]) -> List<Recording> {
   }
 
   refuse_repeats(files)
-  whole_files =
-    List.filled_by(files.size, at => Recording { ..read_recording(files[at]), file_number: at })
+  whole_files = List.filled_by(files.size, at => read_recording(files[at], at))
   refuse_copies(whole_files)
   recordings = pieces.cut_all(whole_files)
   refuse_copies(recordings)

@@ -4,6 +4,7 @@ import random
 import server/scenarios { CommandResult, run_command, start_command }
 import ./harness { refusal, section, with_files }
 import ./pitch { Hertz }
+import ./synthetic { recording_of }
 
 // Four stacks of neutral thirds, three fourths, one stray and a solo.
 const song = """
@@ -148,7 +149,7 @@ test "any frequencies give a report, and a row for each pair that sang" (chords:
     pairs += Int(times % 8) * singing * (singing - 1) / 2
   }
 
-  found = Findings.of([Recording.parse("song", text)], 2, 50.0)
+  found = Findings.of([recording_of(text)], 2, 50.0)
   expect report.write(found).contains("Usable intervals: {pairs}.")
   expect listing.write(found).lines().size == 1 + pairs
 }

@@ -1,11 +1,11 @@
 import server/scenarios { CommandResult, run_command }
 import ./harness { refusal, sample, section, with_files }
-import ./synthetic { tape_table }
+import ./synthetic { recording_of, tape_table }
 
 // A file with a row for each of these `piece` cells.
 fn marked(cells: [Str], chord: Str = "200,245,300") -> Recording {
   rows = cells.map(cell => "{cell},{chord}\n")
-  Recording.parse("tape", "piece,bass,middle,top\n{rows.join("")}")
+  recording_of("piece,bass,middle,top\n{rows.join("")}")
 }
 
 fn lines_of(pieces: [Recording]) -> List<List<Int>> {

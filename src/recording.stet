@@ -13,12 +13,7 @@ pub data Chord { line: Size, label: Text, piece: Text = "", notes: [Note?; 3] }
 
 // A whole file, or with `is_piece`, one of its several pieces. `name` is the file's either way, and
 // so is `file_number`, which tells apart two files whose names print alike.
-pub data Recording {
-  name: Text,
-  file_number: Size = 0,
-  chords: List<Chord>,
-  is_piece: Bool = false,
-}
+pub data Recording { name: Text, file_number: Size, chords: List<Chord>, is_piece: Bool = false }
 
 // What tells a recording from the others. It isn't yet safe to print.
 pub fn Recording.title(self) -> Text {
@@ -61,9 +56,9 @@ pub fn ReadError.message(self) -> Text {
   }
 }
 
-pub fn Recording.parse(name: Str, text: Str) -> Recording {
+pub fn Recording.parse(name: Str, file_number: Size, text: Str) -> Recording {
   rows = read_rows(text) catch csv.ParseError(error) { fail ReadError.bad_table(error) }
-  Recording { name, chords: with_pitches(rows) }
+  Recording { name, file_number, chords: with_pitches(rows) }
 }
 
 type Row { line: Size, label: Text, piece: Text, frequencies: [Hertz?; 3] }

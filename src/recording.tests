@@ -1,18 +1,18 @@
 import server/scenarios { CommandResult, run_command }
 import ./harness { refusal, with_files }
+import ./synthetic { recording_of }
 
 fn frequencies_in(text: Str) -> List<List<F64>> {
-  Recording.parse("song", text).chords
-    .map(chord => chord.notes.map(note => F64(note?.hertz else -1.0)))
+  recording_of(text).chords.map(chord => chord.notes.map(note => F64(note?.hertz else -1.0)))
 }
 
 fn refusal_of(text: Str) -> Text {
-  _ = Recording.parse("song", text) catch error { return error.message() }
+  _ = recording_of(text) catch error { return error.message() }
   "accepted"
 }
 
 test "a chord has its line, its label and a pitch for each voice that sang" {
-  song = Recording.parse("song", "label,bass,middle,top\n0:01,128,,256\n\n amen ,0,512,192\n")
+  song = recording_of("label,bass,middle,top\n0:01,128,,256\n\n amen ,0,512,192\n")
   low = Note { hertz: 128.0, pitch: 8_400_000 }
   fifth = Note { hertz: 192.0, pitch: 9_101_955 }
   octave = Note { hertz: 256.0, pitch: 9_600_000 }
@@ -29,7 +29,7 @@ test "columns are found by name, and others are ignored" {
 }
 
 test "the piece column is found as the label's is, and has to be the only one" {
-  song = Recording.parse("song", "bass;middle; PIECE ;top\n200;; Lile\u{a0};300\n200;;  ;300\n")
+  song = recording_of("bass;middle; PIECE ;top\n200;; Lile\u{a0};300\n200;;  ;300\n")
   expect song.chords.map(chord => chord.piece) == ["Lile", ""]
   expect refusal_of("piece,bass,middle,top,Piece\n") == refusal_of("label,bass,middle,top,Label\n")
 }
@@ -214,7 +214,7 @@ test "with ditto marks on any lines, a table is refused or has a chord for each 
     text.add("{cells.join(",")}\n")
   }
 
-  song = Recording.parse("song", text) catch _ {
+  song = recording_of(text) catch _ {
     expect text.has('"') or frequency == "A3"
     return
   }

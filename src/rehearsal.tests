@@ -1,8 +1,8 @@
-import ./recording { Recording }
+import ./synthetic { recording_of }
 
 // The positions of the chords that are chosen for the lowest habit.
 fn chords_chosen(rows: [Text], min_examples: Int = 4) -> List<Int> {
-  song = Recording.parse("song", "bass,middle,top\n{rows.join("\n")}")
+  song = recording_of("bass,middle,top\n{rows.join("\n")}")
   found = Tuning.find(intervals.find_all([song]), min_examples, 50.0)
   examples(found.habits[0], model_chords(found)).map(example => Int(example.place.chord))
 }

@@ -7,7 +7,7 @@ const key_change: Str = embed "../examples/key_change.csv"
 
 const caution = "If the choir changed key, the drift may be wrong from there on."
 
-fn findings_in(song: Str) -> Findings { Findings.of([Recording.parse("s.csv", song)], 8, 50.0) }
+fn findings_in(song: Str) -> Findings { Findings.of([Recording.parse("s.csv", 0, song)], 8, 50.0) }
 
 // The lines under the report's heading for drift.
 fn drift_lines(found: Findings) -> List<Text> {
@@ -56,7 +56,8 @@ fn restless_song(edit rng: random.Rng) -> Text {
 test "each recording's large moves are all under its own table, and no others" {
   var rng = random.new(each(0..40))
   names = ["one", "two"]
-  found = Findings.of(names.map(name => Recording.parse(name, restless_song(edit rng))), 8, 50.0)
+  songs = List.filled_by(2, at => Recording.parse(names[at], at, restless_song(edit rng)))
+  found = Findings.of(songs, 8, 50.0)
   var lines = drift_lines(found)
   for at, passages in found.sung.drifts {
     known = passages.filter_map(it => it.drift.map(cents => (it.start + 2, cents)))

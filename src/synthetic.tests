@@ -1,6 +1,7 @@
 // Made-up singing whose true tuning is known, for the other tests.
 import random
 import ./pitch { Millicents }
+import ./recording { Recording }
 
 // A number of intervals that are normally distributed, in cents.
 pub data Source { center: F64, spread: F64, count: Size }
@@ -86,3 +87,6 @@ pub fn verse(chords: Str) -> Text {
   rising = chords.words().map(chord => "{chord}\n")
   (rising + rising.reversed()).join("").repeat(2)
 }
+
+// Reads a table, for a test in which its file's name and number don't matter.
+pub fn recording_of(text: Str) -> Recording { Recording.parse("song", 0, text) }

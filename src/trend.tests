@@ -1,14 +1,13 @@
 import random { Rng }
 import server/scenarios { CommandResult, run_command }
 import ./harness { sample, section, with_files }
-import ./recording { Recording }
-import ./synthetic { chord_table, equal_step }
+import ./synthetic { chord_table, equal_step, recording_of }
 
 // The change in the bass-top fifth, if the top voice is bent by some cents at each position.
 fn change_with(seed: Int, chords: Size, error: F64, bend: fn(F64) -> F64) -> F64? {
   rows = synthetic.song(seed, chords, equal_step, error)
   bent = synthetic.bent(rows, (position, voice) => if voice == 2 { bend(position) } else { 0.0 })
-  recordings = [Recording.parse("song", synthetic.as_table(bent))]
+  recordings = [recording_of(synthetic.as_table(bent))]
   change_in(intervals.find_all(recordings).filter(it => it.pair == :bass_top))?.cents
 }
 
@@ -30,7 +29,7 @@ test "a change that's too small to hear, or has too few examples, isn't a trend"
 
 test "two pairs of voices that differ, one early and one late, aren't a trend" {
   rows = "200,243,\n".repeat(20) + ",200,247\n".repeat(20)
-  recordings = [Recording.parse("song", "bass,middle,top\n{rows}")]
+  recordings = [recording_of("bass,middle,top\n{rows}")]
   expect change_in(intervals.find_all(recordings)) is none
 }
 
@@ -47,7 +46,7 @@ test "a slide is found in any voice, whatever the other voices and recordings do
       if voice == slider { totals[at] * position } else { 0.0 }
     })
 
-    Recording.parse("song", synthetic.as_table(bent))
+    recording_of(synthetic.as_table(bent))
   })
 
   thirds = intervals.find_all(recordings).filter(it => it.pair != :bass_top)
