@@ -5,7 +5,6 @@ import ./findings { Findings }
 import ./intervals { Interval, Pair, Place }
 import ./performances { Performances }
 import ./recording { Recording }
-import ./runs
 import ./standard { Judgment, Standard, Target, Tolerance, Verdict }
 import ./tuning { chords_in }
 
@@ -46,7 +45,6 @@ pub fn Comparison.of(
   tolerance: Tolerance,
 ) -> Comparison {
   proved require copies.has_no_copy(recordings)
-  proved require runs.has_no_repeat(runs.pieces_of(recordings))
 
   // A rehearsal never changes a habit.
   claim identical(result.archive, old archive)

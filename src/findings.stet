@@ -3,7 +3,6 @@ import ./copies
 import ./intervals { Interval }
 import ./performances { Performances }
 import ./recording { Recording }
-import ./runs
 import ./tuning { Tuning }
 
 pub type Findings { pub readonly sung: Performances, pub readonly tuning: Tuning }
@@ -21,7 +20,6 @@ pub fn Findings.of(
 ) -> Findings {
   // A copy of a performance never adds to a cluster's examples.
   proved require copies.has_no_copy(recordings)
-  proved require runs.has_no_repeat(runs.pieces_of(recordings))
 
   claim identical(result.sung.recordings, old recordings)
   claim result.tuning.min_examples == min_examples

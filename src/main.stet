@@ -14,7 +14,6 @@ import ./mixture
 import ./pieces
 import ./recording { Recording }
 import ./report
-import ./runs
 import ./standard { Tolerance }
 
 const default_tolerance: Tolerance = 25
@@ -56,7 +55,7 @@ fn read_recording(file: cli.File, number: Size) -> Recording {
 }
 
 // A file that was named twice would count each of its examples twice.
-fn refuse_repeats(files: [cli.File]) {
+fn refuse_files_named_twice(files: [cli.File]) {
   var names = Map<(Int, Int), Text>()
   for file in files {
     found = io.stat(file.path()) catch e { fail Failure.bad_input(e.unquoted()) }
@@ -69,34 +68,25 @@ fn refuse_repeats(files: [cli.File]) {
   }
 }
 
-fn refuse_copies(recordings: [Recording]) {
-  claim succeeds == copies.has_no_copy(recordings)
+fn refuse_copies(recordings: [Recording], among: copies.Among) {
+  claim succeeds == copies.has_no_copy_among(among, recordings)
 
-  found = copies.find_first(recordings) else return
-  fail copy_refusal(recordings[found.later].title(), recordings[found.earlier].title())
-}
-
-fn refuse_repeated_runs(recordings: [Recording]) {
-  claim succeeds == runs.has_no_repeat(runs.pieces_of(recordings))
-
-  sung = runs.pieces_of(recordings)
-  found = runs.find_first(sung) else return
-  fail copy_refusal(found.later.title(sung), found.earlier.title(sung))
-}
-
-fn copy_refusal(later: Str, earlier: Str) -> Failure {
-  :bad_input("{later} has the same frequencies as {earlier}")
+  found = copies.find_first(recordings, among) else return
+  fail Failure.bad_input("{found.later} has the same frequencies as {found.earlier}")
 }
 
 // The old recordings are one group, and the rehearsals are another. A file may be in both.
 fn read_group(files: [cli.File]) -> List<Recording> {
-  claim if succeeds { copies.has_no_copy(result) }
+  claim if succeeds { copies.has_no_copy_among(:pieces, result) }
   claim if succeeds {
     recording.parse_frequency never failed and read_recording never failed
   }
 
   // No file is left out, and none is a copy of another, however the two are marked.
-  claim before pieces.cut_all(whole) { whole.size == files.size and copies.has_no_copy(whole) }
+  claim before pieces.cut_all(whole) {
+    whole.size == files.size and copies.has_no_copy_among(:pieces, whole)
+  }
+
   claim before pieces.cut_all(whole) {
     every at, file in whole { file.file_number == at }
   }
@@ -105,11 +95,11 @@ fn read_group(files: [cli.File]) -> List<Recording> {
     any pieces.cut_all returned cut { identical(result, cut) }
   }
 
-  refuse_repeats(files)
+  refuse_files_named_twice(files)
   whole_files = List.filled_by(files.size, at => read_recording(files[at], at))
-  refuse_copies(whole_files)
+  refuse_copies(whole_files, :pieces)
   recordings = pieces.cut_all(whole_files)
-  refuse_copies(recordings)
+  refuse_copies(recordings, :pieces)
   recordings
 }
 
@@ -165,8 +155,8 @@ fn run(options: Options) {
   rehearsals = read_group(options.compare)
 
   // Any other refusal comes before these, even a rehearsal's.
-  refuse_repeated_runs(recordings)
-  refuse_repeated_runs(rehearsals)
+  refuse_copies(recordings, :runs)
+  refuse_copies(rehearsals, :runs)
   found = Findings.of(recordings, options.min_examples, options.max_spread)
   output = if options.compare.is_empty() {
     if options.list { listing.write(found) } else { report.write(found) }

@@ -1,6 +1,6 @@
-// Narrows down which runs may be repeats. There are too many to look at the chords of each, but the
+// Narrows down which runs may be copies. There are too many to look at the chords of each, but the
 // whole pieces and files have few different sizes: about a thousand at most in 300,000 chords.
-part of runs
+part of copies
 
 // Every run that has the same size and checksum as one of these.
 fn runs_like(pieces: [Piece], wholes: [Run]) -> List<Run> {
