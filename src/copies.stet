@@ -3,6 +3,8 @@
 // A copy has its original's frequencies and silences, in the same voices and the same order. One of
 // the two is a whole file or a whole piece. The other may be several pieces in a row, as a song is
 // when its change of key is marked in just one copy.
+//
+// main.read_inputs has the order of the searches, among the other refusals.
 part copy_search, run_search
 
 import ./recording { Chord, Recording, Voice }
@@ -45,8 +47,9 @@ spec fn sung_in(pieces: [Piece], run: Run) -> [ChordKey] {
   pieces[run.start..run.end].flat_map(piece => piece.key)
 }
 
-// A search is among single pieces, or among runs of any length, and so for every copy.
-pub type Among = pieces | runs
+// A search compares single recordings, whether they're pieces or uncut files. Or it compares runs
+// of any length, and so finds every copy.
+pub type Among = singles | runs
 
 spec fn is_copy_among(among: Among, pieces: [Piece], later: Run, earlier: Run) -> Bool {
   is_copy(pieces, later, earlier)
@@ -71,7 +74,7 @@ pub fn find_first(recordings: [Recording], among: Among) -> Titles? {
 
   pieces = pieces_of(recordings)
   found = try match among {
-    :pieces => first_copied_piece(pieces)
+    :singles => first_copied_piece(pieces)
     :runs => first_copied_run(pieces)
   }
 
@@ -153,16 +156,16 @@ spec fn sound_alike(one: Chord, other: Chord) -> Bool {
   every voice: Voice { one.note(voice)?.hertz == other.note(voice)?.hertz }
 }
 
-// A search among pieces finds nothing just when no recording has an earlier one's frequencies.
+// A search among singles finds nothing just when no recording has an earlier one's frequencies.
 pub proof fn copies_have_the_same_frequencies(recordings: [Recording]) {
-  claim has_no_copy_among(:pieces, recordings) == every later in 0..recordings.size {
+  claim has_no_copy_among(:singles, recordings) == every later in 0..recordings.size {
     every earlier in 0..later { not sings_again(recordings[later], recordings[earlier]) }
   }
 
   pieces = pieces_of(recordings)
   prove every later in 0..pieces.size {
     every earlier in 0..later {
-      is_copy_among(:pieces, pieces, Run.only(later), Run.only(earlier))
+      is_copy_among(:singles, pieces, Run.only(later), Run.only(earlier))
         == sings_again(recordings[pieces[later].position], recordings[pieces[earlier].position])
     }
   } by {

@@ -5,7 +5,7 @@ part of copies
 fn first_copied_piece(pieces: [Piece]) -> Twice? {
   claim if result is none { has_no_copied_piece(pieces, pieces.size) }
   claim if result is some(found) {
-    is_copy_among(:pieces, pieces, found.later, found.earlier)
+    is_copy_among(:singles, pieces, found.later, found.earlier)
       and has_no_copied_piece(pieces, found.later.start)
   }
 
@@ -29,7 +29,7 @@ fn first_copied_piece(pieces: [Piece]) -> Twice? {
 spec fn has_no_copied_piece(pieces: [Piece], before: Int) -> Bool {
   every later: Run {
     every earlier: Run {
-      if later.start < before { not is_copy_among(:pieces, pieces, later, earlier) }
+      if later.start < before { not is_copy_among(:singles, pieces, later, earlier) }
     }
   }
 }

@@ -75,32 +75,64 @@ fn refuse_copies(recordings: [Recording], among: copies.Among) {
   fail Failure.bad_input("{found.later} has the same frequencies as {found.earlier}")
 }
 
-// The old recordings are one group, and the rehearsals are another. A file may be in both.
-fn read_group(files: [cli.File]) -> List<Recording> {
-  claim if succeeds { copies.has_no_copy_among(:pieces, result) }
+// Each file is one recording, until it's cut into its pieces.
+fn read_files(files: [cli.File]) -> List<Recording> {
   claim if succeeds {
     recording.parse_frequency never failed and read_recording never failed
   }
 
-  // No file is left out, and none is a copy of another, however the two are marked.
-  claim before pieces.cut_all(whole) {
-    whole.size == files.size and copies.has_no_copy_among(:pieces, whole)
+  // No file is left out.
+  claim if succeeds {
+    result.size == files.size and every at, file in result { file.file_number == at }
   }
 
-  claim before pieces.cut_all(whole) {
-    every at, file in whole { file.file_number == at }
+  List.filled_by(files.size, at => read_recording(files[at], at))
+}
+
+// The pieces of the old recordings, and of the rehearsals. A file may be in both.
+data Inputs { archive: List<Recording>, rehearsals: List<Recording> }
+
+// Every refusal of a file is made here, so this is the order in which they come.
+fn read_inputs(options: Options) -> Inputs {
+  claim if succeeds {
+    copies.has_no_copy(result.archive) and copies.has_no_copy(result.rehearsals)
   }
 
   claim if succeeds {
-    any pieces.cut_all returned cut { identical(result, cut) }
+    recording.parse_frequency never failed and read_recording never failed
   }
 
-  refuse_files_named_twice(files)
-  whole_files = List.filled_by(files.size, at => read_recording(files[at], at))
-  refuse_copies(whole_files, :pieces)
-  recordings = pieces.cut_all(whole_files)
-  refuse_copies(recordings, :pieces)
-  recordings
+  // No file is a copy of another, however the two are marked.
+  claim before pieces.cut_all(whole) { copies.has_no_copy_among(:singles, whole) }
+
+  // Each group has all of its own files' pieces, and nothing else.
+  claim if succeeds {
+    any read_files(files) returned whole {
+      identical(files, options.files[..]) and identical(result.archive, pieces.cut_all(whole))
+    }
+  }
+
+  claim if succeeds {
+    any read_files(files) returned whole {
+      identical(files, options.compare[..]) and identical(result.rehearsals, pieces.cut_all(whole))
+    }
+  }
+
+  refuse_files_named_twice(options.files)
+  old_files = read_files(options.files)
+  refuse_copies(old_files, :singles)
+  archive = pieces.cut_all(old_files)
+  refuse_copies(archive, :singles)
+
+  refuse_files_named_twice(options.compare)
+  new_files = read_files(options.compare)
+  refuse_copies(new_files, :singles)
+  rehearsals = pieces.cut_all(new_files)
+  refuse_copies(rehearsals, :singles)
+
+  refuse_copies(archive, :runs)
+  refuse_copies(rehearsals, :runs)
+  Inputs { archive, rehearsals }
 }
 
 spec fn is_as_asked(shown: Comparison, options: Options) -> Bool {
@@ -135,15 +167,15 @@ fn run(options: Options) {
 
   // No rehearsal is left out.
   claim before Comparison.of(_, given) {
-    any read_group(files) returned group {
-      identical(files, options.compare[..]) and identical(group, given)
+    any read_inputs(asked) returned inputs {
+      identical(asked, options) and identical(inputs.rehearsals, given)
     }
   }
 
   // The habits come from the old recordings alone.
   claim before Findings.of(given) {
-    any read_group(files) returned group {
-      identical(files, options.files[..]) and identical(group, given)
+    any read_inputs(asked) returned inputs {
+      identical(asked, options) and identical(inputs.archive, given)
     }
   }
 
@@ -151,17 +183,12 @@ fn run(options: Options) {
     any Findings.of returned found { identical(archive, found) }
   }
 
-  recordings = read_group(options.files)
-  rehearsals = read_group(options.compare)
-
-  // Any other refusal comes before these, even a rehearsal's.
-  refuse_copies(recordings, :runs)
-  refuse_copies(rehearsals, :runs)
-  found = Findings.of(recordings, options.min_examples, options.max_spread)
+  inputs = read_inputs(options)
+  found = Findings.of(inputs.archive, options.min_examples, options.max_spread)
   output = if options.compare.is_empty() {
     if options.list { listing.write(found) } else { report.write(found) }
   } else {
-    compared = Comparison.of(found, rehearsals, options.tolerance else default_tolerance)
+    compared = Comparison.of(found, inputs.rehearsals, options.tolerance else default_tolerance)
     if options.list { listing.write_comparison(compared) } else { feedback.write(compared) }
   }
 
