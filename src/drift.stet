@@ -29,6 +29,12 @@ const nearby_cents: List<Int> = List.filled_by(17, at => 10 * at - 80)
 // A choir may have come back just where it stopped if it's this close, since no drift is exact.
 const same_pitch_cents = 20
 
+// Up to here, it's still likelier to have waited than to have slid on to a pitch a step away.
+const near_pitch_cents = 30
+
+// A soloist who was last heard this close to where the choir's slide would lead has slid with it.
+const soloist_reach = 30
+
 // It takes these odds to believe that such a choir is really a step away. Luck often gives less.
 const overwhelming_odds = 10_000.0
 
@@ -64,45 +70,6 @@ fn without_chance_matches(take passages: List<Passage>) -> List<Passage> {
 // The drift of the passage that a chord is in, if it's known.
 pub fn at_chord(passages: [Passage], chord: Size) -> Int? {
   passages[passages.partition_point(passage => passage.end <= chord)].drift
-}
-
-// A larger move may be what's left of a change of key, once a step of the scale is taken out of it.
-const max_small_move = 30
-
-// How far the drift of the passage at a position is from the last one that's known before it.
-pub data Move { passage: Size, cents: Int }
-
-spec fn is_move_from(passages: [Passage], earlier: Int, move: Move) -> Bool {
-  0 <= earlier < move.passage < passages.size
-    and passages[earlier].drift is some(from)
-    and passages[move.passage].drift is some(to)
-    and move.cents == to - from
-    and every between in earlier + 1..move.passage { passages[between].drift is none }
-}
-
-pub fn large_moves(passages: [Passage]) -> List<Move> {
-  // These are all of the moves of more than 30 cents, and no others, each once and in order.
-  claim every move: Move {
-    every earlier in 0..passages.size {
-      if is_move_from(passages, earlier, move) and move.cents.abs() > 30 { result.has(move) }
-    }
-  }
-
-  claim every move in result {
-    move.cents.abs() > 30
-      and any earlier in 0..passages.size { is_move_from(passages, earlier, move) }
-  }
-
-  claim every at in 1..result.size { result[at - 1].passage < result[at].passage }
-
-  var moves = List<Move>()
-  for at, passage in passages {
-    to = passage.drift else continue
-    from = passages[..at].last_where(it => it.drift is not none)?.drift else continue
-    if (to - from).abs() > max_small_move { moves.push(Move { passage: at, cents: to - from }) }
-  }
-
-  moves
 }
 
 // The first look only has to find how fast the choir is moving, so it remembers every note. The
@@ -179,7 +146,7 @@ fn drift_along(trail: Trail, slide: Int, parts: [List<Int>], memories: [Memory])
   moved = if_waited - trail.waited
   missed_by = max(moved - max(slide, 0), min(slide, 0) - moved)
   seems_in_place = missed_by <= same_pitch_cents
-    and (trail.soloist - slid_on).abs() > max_small_move
+    and (trail.soloist - slid_on).abs() > soloist_reach
     and not is_between_notes(if_waited, parts, memories)
 
   has_slid_on = if seems_in_place {
@@ -187,7 +154,7 @@ fn drift_along(trail: Trail, slide: Int, parts: [List<Int>], memories: [Memory])
     odds_from_known_notes(slid_on, if_waited, parts, memories) >= overwhelming_odds
   } else {
     odds = odds_at(slid_on, parts, memories) / odds_at(if_waited, parts, memories)
-    odds >= if missed_by <= max_small_move { clear_odds } else { 1.0 / clear_odds }
+    odds >= if missed_by <= near_pitch_cents { clear_odds } else { 1.0 / clear_odds }
   }
 
   if has_slid_on { slid_on } else { waited }

@@ -4,6 +4,7 @@ import unicode { Align }
 import ./drift { Passage }
 import ./findings { Findings }
 import ./intervals { Interval, Pair, Place }
+import ./moves
 import ./performances { Performances }
 import ./pitch { Millicents }
 import ./recording { Chord, Recording }
@@ -155,12 +156,12 @@ fn drift_text(recording: Recording, passages: [Passage]) -> Text {
 }
 
 fn large_moves_text(recording: Recording, passages: [Passage]) -> Text {
-  moves = drift.large_moves(passages).map(move => {
+  large = moves.find_large(passages).map(move => {
     "{signed(move.cents)} at line {recording.chords[passages[move.passage].start].line}"
   })
 
-  if moves.is_empty() { return "" }
-  "  Large moves: {moves.join(", ")}. "
+  if large.is_empty() { return "" }
+  "  Large moves: {large.join(", ")}. "
     + "If the choir changed key, the drift may be wrong from there on.\n"
 }
 

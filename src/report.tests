@@ -68,8 +68,8 @@ test "each recording's large moves are all under its own table, and no others" {
 
     expect lines[0].starts_with(names[at]) and lines[2].starts_with("  drift")
     lines.remove_range(0, 3)
-    moves = List.filled_by(known.size - 1, i => (known[i + 1].0, known[i + 1].1 - known[i].1))
-    large = moves.filter(((_, cents)) => cents < -30 or cents > 30).map(((line, cents)) => {
+    steps = List.filled_by(known.size - 1, i => (known[i + 1].0, known[i + 1].1 - known[i].1))
+    large = steps.filter(((_, cents)) => cents < -30 or cents > 30).map(((line, cents)) => {
       "{if cents < 0 { "-" } else { "+" }}{cents.abs()} at line {line}"
     })
 
