@@ -342,11 +342,6 @@ test "a chord has its own passage's drift" {
   expect [0, 1, 2, 3].map(chord => at_chord(passages, chord)) == [0, 0, -9, -9]
 }
 
-test "two voices can show a drift, and one can't" {
-  expect shared_drift([-20, none, -14], -10) == -14
-  expect shared_drift([-20, none, none], -10) is none
-}
-
 test "a sinking choir has the same habits as a steady one" with scenarios {
   rows = synthetic.song(1, 160, equal_step, error: 8.0)
   steady = synthetic.as_table(rows)

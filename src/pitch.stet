@@ -34,6 +34,10 @@ pub fn in_cents(distance: Millicents) -> F64 {
 
 pub fn nearest_cent(distance: Millicents) -> Int { (distance + cent / 2).floor_div(cent) }
 
+pub fn whole_cents(cents: F64) -> Int {
+  cents.round().to_int() else panic("pitches and slopes are small")
+}
+
 // Moves a frequency up by some cents, or down if they're negative.
 pub fn transposed(hertz: Hertz, cents: Int) -> F64 { hertz * ratios_of([F64(cents)])[0] }
 
