@@ -5,21 +5,10 @@
 import ./matching { KnownNotes, Notes, Parts, clear_odds, parts_of }
 import ./pitch { in_cents, whole_cents }
 import ./recording { Chord, Voice }
+import ./rests { Guesses }
 
 // Enough notes to average out their errors, and too few for much drift among them.
 const chords_per_passage = 8
-
-// A choir may have come back just where it stopped if it's this close, since no drift is exact.
-const same_pitch_cents = 20
-
-// Up to here, it's still likelier to have waited than to have slid on to a pitch a step away.
-const near_pitch_cents = 30
-
-// A soloist who was last heard this close to where the choir's slide would lead has slid with it.
-const soloist_reach = 30
-
-// It takes these odds to believe that such a choir is really a step away. Luck often gives less.
-const overwhelming_odds = 10_000.0
 
 // How well a passage matches what came before. It takes two voices to try.
 type Match = untried | doubtful | clear
@@ -63,7 +52,7 @@ type Look = first | second
 // Measures one passage for each slope, which is its own drift in cents per chord.
 fn follow(chords: [Chord], slopes: [F64], look: Look) -> List<Passage> {
   var known = KnownNotes(), passages = List<Passage>()
-  var has_opened = false, trail = Trail.at(0)
+  var has_opened = false, guesses = Guesses.at(0)
   for number, slope in slopes {
     start = number * chords.size / slopes.size
     end = (number + 1) * chords.size / slopes.size
@@ -74,7 +63,7 @@ fn follow(chords: [Chord], slopes: [F64], look: Look) -> List<Passage> {
     has_two_voices = matching.has_two_voices(parts)
     is_opening = has_two_voices and not has_opened
     slide = whole_cents(slope * F64(sung.size))
-    drift = if is_opening { some(0) } else { drift_along(trail, slide, parts, known) }
+    drift = if is_opening { some(0) } else { guesses.find_drift(parts, slide, known) }
     matched: Match = if has_two_voices and has_opened {
       match_at(drift, parts, known)
     } else {
@@ -85,58 +74,12 @@ fn follow(chords: [Chord], slopes: [F64], look: Look) -> List<Passage> {
     has_opened = has_opened or is_opening
     if not has_opened { continue }
 
-    trail = if drift is some(cents) { Trail.at(cents) } else { trail.past(sung, slope, known) }
+    guesses = drift.map(Guesses.at) else guesses.past(sung, slope, known)
     kept = if is_opening or look == :first { sung[..] } else { anchored(sung, known, drift) }
-    known.add(kept, trail.slid_on)
+    known.add(kept, guesses.if_sliding)
   }
 
   passages
-}
-
-// Where to look for the next passage's drift. All three are the last drift that's known, until
-// there's a passage with none. Then the choir has `slid_on` at its slope, or else it has `waited`,
-// and only slid while it sang. `soloist` is where a voice that sang alone was last heard.
-type Trail { slid_on: Int, waited: Int, soloist: Int }
-
-fn Trail.at(drift: Int) -> Trail { Trail { slid_on: drift, waited: drift, soloist: drift } }
-
-// Goes on past a passage whose drift is unknown.
-fn Trail.past(self, sung: [Notes], slope: F64, known: KnownNotes) -> Trail {
-  resting = sung.filter(notes => notes.count(note => note is not none) < 2)
-  heard = known.votes_near(@soloist, parts_of(resting)).filter_map(vote => vote)
-  Trail {
-    slid_on: @slid_on + whole_cents(slope * F64(sung.size)),
-    waited: @waited + whole_cents(slope * F64(sung.size - resting.size)),
-    soloist: heard.first() else @soloist,
-  }
-}
-
-// A passage's drift. `slide` is how far the choir is expected to move in one passage.
-//
-// After a rest there are two places to look, and both match if they're a whole step apart. The
-// nearer the choir is to where it stopped, the more it takes to believe that it slid on.
-fn drift_along(trail: Trail, slide: Int, parts: Parts, known: KnownNotes) -> Int? {
-  waited = known.drift_near(trail.waited, parts)
-  if trail.slid_on == trail.waited { return waited }
-  slid_on = known.drift_near(trail.slid_on, parts) else return waited
-
-  // It may come in at the very pitch of its last passage, or where its next one would have been.
-  if_waited = waited else trail.waited
-  moved = if_waited - trail.waited
-  missed_by = max(moved - max(slide, 0), min(slide, 0) - moved)
-  seems_in_place = missed_by <= same_pitch_cents
-    and (trail.soloist - slid_on).abs() > soloist_reach
-    and not known.is_between_notes(if_waited, parts)
-
-  has_slid_on = if seems_in_place {
-    // A tune can go on to new notes, which are its old ones but for a step. They prove nothing.
-    known.odds_without_new_notes(slid_on, if_waited, parts) >= overwhelming_odds
-  } else {
-    odds = known.odds_at(slid_on, parts) / known.odds_at(if_waited, parts)
-    odds >= if missed_by <= near_pitch_cents { clear_odds } else { 1.0 / clear_odds }
-  }
-
-  if has_slid_on { slid_on } else { waited }
 }
 
 fn match_at(drift: Int?, parts: Parts, known: KnownNotes) -> Match {

@@ -1,11 +1,7 @@
 import random
 import server/scenarios { CommandResult, run_command }
 import ./harness { sample, section, with_files }
-import ./synthetic { equal_step, recording_of }
-
-fn passages_of(rows: [List<F64>]) -> List<Passage> {
-  track(recording_of(synthetic.as_table(rows)).chords)
-}
+import ./synthetic { equal_step, passages_of, recording_of }
 
 // Each note's error, and how far off a passage may then be. With no error, what's left comes from
 // the first look's slopes being rough. With errors of 8 cents, a passage's own error is about 4,
@@ -88,10 +84,10 @@ fn slide_with_rests(seed: Int, total: F64, resting: [Int]) -> List<List<F64>> {
   rows
 }
 
-const rests: List<List<Int>> = [[0], [1], [2], [0, 1, 2]]
+const resting_voices: List<List<Int>> = [[0], [1], [2], [0, 1, 2]]
 
 test "a slide is followed in a duet, and when the voices take turns to rest" {
-  resting = each(rests)
+  resting = each(resting_voices)
   total = each(-200.0, 60.0)
   expect follows_songs(
     seed => slide_with_rests(seed, total, resting),
@@ -217,113 +213,6 @@ test "a slide is followed between solos or silences, however long they are" {
   }
 
   expect has_drift(rows) and are_close(passages_of(rows), 16.0, position => -60.0 * position)
-}
-
-// Two verses of a drawn song that slides at a drawn rate, with rows between them in which one voice
-// sings, or none does. `pitches` has the true drift of each row, and `resumes` is the first row
-// after.
-type Interrupted { rows: List<List<F64>>, pitches: List<F64>, resumes: Size }
-
-fn Interrupted.draw(seed: Int, has_soloist: Bool, slides_on: Bool) -> Interrupted {
-  var rng = random.new(seed)
-  stops = rng.between(24, 64)
-  resumes = stops + rng.between(1, [40, 120, 400][rng.below(3)])
-  slope = (0.3 + 1.7 * rng.float()) * if rng.chance(0.8) { -1.0 } else { 1.0 }
-  soloist = if has_soloist { rng.below(3) } else { -1 }
-  var rows = if rng.chance(0.5) {
-    synthetic.song(seed, resumes + 48, equal_step, error: 8.0)
-  } else {
-    synthetic.varied_song(seed, resumes + 48, error: 8.0)
-  }
-
-  pitches = List.filled_by(rows.size, at => {
-    slope * F64(if slides_on { at } else { min(at, stops) + max(at - resumes, 0) })
-  })
-
-  for at, pitch in pitches {
-    for voice in 0..3 {
-      is_resting = stops <= at < resumes and voice != soloist
-      rows[at][voice] += if is_resting { synthetic.silence } else { pitch }
-    }
-  }
-
-  Interrupted { rows, pitches, resumes }
-}
-
-type Outcome = followed | lost | a_step_out
-
-fn Interrupted.outcome(self) -> Outcome {
-  passages = passages_of(@rows)
-  true_drifts = passages.map(it => @pitches[(it.start + it.end) / 2] - @pitches[4])
-  for at, passage in passages {
-    if passage.drift is some(drift) and (F64(drift) - true_drifts[at]).abs() > 40.0 {
-      return :a_step_out
-    }
-  }
-
-  if passages.any(it => it.start >= @resumes and it.drift is not none) { :followed } else { :lost }
-}
-
-test "a choir that comes back where it stopped is never a step out, after any solo or rest" {
-  set_time_limit(120s)
-  has_soloist = each(true, false)
-  outcomes = List.filled_by(150, seed => Interrupted.draw(seed, has_soloist, false).outcome())
-  expect not outcomes.has(:a_step_out)
-
-  // A melody may stay on new notes to the end.
-  expect outcomes.count(it => it == :followed) >= 140
-}
-
-// The others slid by nearly a whole number of steps, or further than their slope said they would.
-test "a choir that slides on through a solo or a rest is mostly followed" {
-  set_time_limit(120s)
-  has_soloist = each(true, false)
-  outcomes = List.filled_by(150, seed => Interrupted.draw(seed, has_soloist, true).outcome())
-  expect outcomes.count(it => it == :followed) >= 110
-}
-
-// A verse of four passages that each sink by 15 cents, a rest, and the verse again `after` cents.
-fn drifts_after_rest(scale: [F64], rest: Size, has_soloist: Bool, after: F64) -> List<Int?> {
-  passage = [0, 1, 2, 3, 3, 2, 1, 0].map(bass => [0, 2, 4].map(above => scale[bass + above]))
-  verse = synthetic.bent(passage + passage + passage + passage, (position, _) => {
-    -15.0 * (4.0 * position).floor()
-  })
-
-  between = List.filled_by(rest / 8, at => {
-    pitch = -45.0 + (after + 45.0) * F64(at + 1) / F64(rest / 8 + 1)
-    synthetic.bent(passage, (_, voice) => {
-      if has_soloist and voice == 1 { pitch } else { synthetic.silence }
-    })
-  })
-
-  rows = verse + between.flat_map(it => it) + synthetic.bent(verse, (_, _) => after)
-  passages_of(rows).last_items(4).map(it => it.drift)
-}
-
-const equal_steps: List<F64> = List.filled_by(8, at => F64(at) * equal_step)
-const uneven_steps: List<F64> = List.filled_by(8, at => synthetic.uneven_degree(at))
-
-test "a choir that waits keeps its drift exactly, however long the rest is" {
-  scale = each(equal_steps[..], uneven_steps[..])
-  has_soloist = each(true, false)
-  for rest in 0..=400 by 8 {
-    expect drifts_after_rest(scale, rest, has_soloist, -45.0) == [-45, -60, -75, -90]
-  }
-}
-
-test "a choir that sinks on is followed, unless it's silent and lands a whole step down" {
-  scale = each(equal_steps[..], uneven_steps[..])
-  has_soloist = each(true, false)
-  for passages in 1..=20 {
-    after = -60 - 15 * passages
-    if scale == equal_steps and not has_soloist and 10 <= passages <= 12 { continue }
-    drifts = drifts_after_rest(scale, 8 * passages, has_soloist, F64(after))
-    expect drifts == [after, after - 15, after - 30, after - 45]
-  }
-}
-
-test "a choir that waits, and then sings its tune a step lower, isn't taken to have sunk" {
-  expect drifts_after_rest(equal_steps, 88, false, -45.0 - equal_step) == [-45, -60, -75, -90]
 }
 
 test "passages cover every chord once, in order" {

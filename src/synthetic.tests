@@ -1,5 +1,6 @@
 // Made-up singing whose true tuning is known, for the other tests.
 import random
+import ./drift { Passage }
 import ./pitch { Millicents }
 import ./recording { Recording }
 
@@ -90,3 +91,7 @@ pub fn verse(chords: Str) -> Text {
 
 // Reads a table, for a test in which its file's name and number don't matter.
 pub fn recording_of(text: Str) -> Recording { Recording.parse("song", 0, text) }
+
+pub fn passages_of(rows: [List<F64>]) -> List<Passage> {
+  drift.track(recording_of(as_table(rows)).chords)
+}
