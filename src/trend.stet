@@ -1,8 +1,7 @@
 // Tells a stable habit from an interval that widens or narrows as a performance goes on, as it does
 // when one voice drifts away from the others.
-import ./intervals { Interval, Pair, Place }
-import ./libm { Libm }
-import ./pitch
+import ./intervals { Interval, Pair }
+import ./lines { Line }
 
 // A trend is reported if it's unlikely to be chance, and large enough to hear. The director is
 // promised under one in 1,000. These add up to less than that, since a chance is only an estimate.
@@ -15,16 +14,12 @@ const min_freedom = 12
 
 // Once a habit is known to change, it takes less to tell where, since that raises no false alarm.
 const max_chance_for_tracing = 0.005
-const min_freedom_for_tracing = 4
 
 // Misfits are squared standard errors. One that's less by this much is about seven times as likely.
 const clear_misfit = 4.0
 
 // Intervals that never vary have no error at all, and nothing can be divided by that.
 const min_error_cents = 1.0
-
-// `time` goes from 0 to 1 over the chords in which its pair of voices sings the interval.
-type Point { place: Place, time: F64, cents: F64 }
 
 // Some of a habit's intervals. None stands for every pair of voices, or every recording.
 pub data Part { pair: Pair? = none, recording: Size? = none }
@@ -36,7 +31,7 @@ pub data Change { within: Part, cents: F64 }
 // The change in these intervals as a whole, or else the largest in any part, or none if steady.
 pub fn change_in(members: [Interval]) -> Change? {
   if trend_of(members, max_chance_for_whole) is some(line) {
-    return traced(Change { within: Part {}, cents: line.cents }, members)
+    return traced(Change { within: Part {}, cents: line.interval_slope }, members)
   }
 
   // Parts can hide each other, as when the middle voice rises and one third gains what the other
@@ -44,7 +39,7 @@ pub fn change_in(members: [Interval]) -> Change? {
   parts = parts_of(members)
   changes = parts.filter_map((within, sung) => {
     line = try trend_of(sung, max_chance_for_parts / F64(parts.size))
-    Change { within, cents: line.cents }
+    Change { within, cents: line.interval_slope }
   })
 
   // If a pair of voices changes across the recordings, that stands for its change in each.
@@ -62,7 +57,7 @@ fn traced(change: Change, members: [Interval]) -> Change {
   for division in Division.all {
     (group, line) = changing_alone(sung, division, cents) else continue
     sung = group
-    cents = line.cents
+    cents = line.interval_slope
   }
 
   if sung.size == members.size and change.within == (Part {}) { return change }
@@ -74,7 +69,7 @@ fn traced(change: Change, members: [Interval]) -> Change {
 
   // A recording is named with one pair of its voices.
   (group, line) = clearest(with_lines(sung, :by_pair)) else return change
-  Change { within: Part { pair: group[0].pair, recording }, cents: line.cents }
+  Change { within: Part { pair: group[0].pair, recording }, cents: line.interval_slope }
 }
 
 type Division = by_pair | by_recording | by_both
@@ -95,7 +90,7 @@ fn with_lines(members: [Interval], division: Division) -> List<(List<Interval>, 
 
 // The one that changes most, leaving out as much as could well be luck.
 fn clearest(groups: [(List<Interval>, Line)]) -> (List<Interval>, Line)? {
-  groups.max_by(((_, line)) => line.cents.abs() - 2.0 * line.error)
+  groups.max_by(((_, line)) => line.interval_slope.abs() - 2.0 * line.error)
 }
 
 // If no more than half of the groups change in the direction of `cents`, and the rest are steady,
@@ -103,7 +98,7 @@ fn clearest(groups: [(List<Interval>, Line)]) -> (List<Interval>, Line)? {
 fn changing_alone(members: [Interval], division: Division, cents: F64) -> (List<Interval>, Line)? {
   count = Set.of(members.map(member => division.part_of(member))).size
   changing = with_lines(members, division).filter(((_, line)) => {
-    line.cents * cents > 0.0 and line.is_clear(max_chance_for_tracing / F64(count))
+    line.interval_slope * cents > 0.0 and is_clear(line, max_chance_for_tracing / F64(count))
   })
 
   if changing.is_empty() or 2 * changing.size > count { return none }
@@ -116,11 +111,11 @@ fn changing_alone(members: [Interval], division: Division, cents: F64) -> (List<
 
 // True if it's clearly likelier that the rest doesn't change that way than that it changes as much.
 fn is_left_behind(rest: Line, changing: Line) -> Bool {
-  along = if changing.cents > 0.0 { rest.cents } else { -rest.cents }
+  along = if changing.interval_slope > 0.0 { rest.interval_slope } else { -rest.interval_slope }
   rest_variance = max(rest.error, min_error_cents).powi(2)
   misfit_if_steady = max(along, 0.0).powi(2) / rest_variance
-  misfit_if_shared =
-    (changing.cents - rest.cents).powi(2) / (rest_variance + changing.error.powi(2))
+  misfit_if_shared = (changing.interval_slope - rest.interval_slope).powi(2)
+    / (rest_variance + changing.error.powi(2))
   misfit_if_steady + clear_misfit < misfit_if_shared
 }
 
@@ -140,87 +135,9 @@ fn parts_of(members: [Interval]) -> Map<Part, List<Interval>> {
 // How these intervals widen together, or none if that's small or could be chance.
 fn trend_of(members: [Interval], max_chance: F64) -> Line? {
   line = try Line.through(members)
-  if line.freedom >= min_freedom and line.is_clear(max_chance) { line } else { none }
+  if line.freedom >= min_freedom and is_clear(line, max_chance) { line } else { none }
 }
 
-// The best straight line through some intervals, which widens by `cents`. `slope` is much the same,
-// but counts each chord once, as its standard error does.
-type Line { cents: F64, slope: F64, error: F64, freedom: Int }
-
-fn Line.through(members: [Interval]) -> Line? {
-  // Each pair of voices in each recording is compared only with itself, so that singers who merely
-  // differ don't look like a trend.
-  series = members.group_by(member => Division.by_both.part_of(member)).values()
-  every_point = series.flat_map(sung => centered(points_of(sung)))
-  points = one_for_each_chord(every_point)
-  freedom = points.size - series.size - 1
-  if freedom < min_freedom_for_tracing { return none }
-
-  slope = slope_of(points)
-  Line { cents: slope_of(every_point), slope, error: slope_error(points, slope, freedom), freedom }
-}
-
-fn Line.is_clear(self, max_chance: F64) -> Bool {
-  @cents.abs() >= min_change_cents and chance_beyond(@slope / @error, @freedom) < max_chance
-}
-
-// `sung` is one pair of voices in one recording.
-fn points_of(sung: [Interval]) -> List<Point> {
-  chords = sung.map(it => it.place.chord).sorted()
-  first = chords[0]
-  span = chords[chords.size - 1] + 1 - first
-  sung.map(it => {
-    Point {
-      place: it.place,
-      time: F64(it.place.chord - first) / F64(span),
-      cents: pitch.in_cents(it.size),
-    }
-  })
-}
-
-// The slope of the best straight line through points that have been centered.
-fn slope_of(points: [Point]) -> F64 {
-  points.sum(point => point.time * point.cents) / points.sum(point => point.time.powi(2))
-}
-
-// It has the first point's place.
-fn average(points: [Point]) -> Point {
-  Point {
-    place: points[0].place,
-    time: points.sum(point => point.time) / F64(points.size),
-    cents: points.sum(point => point.cents) / F64(points.size),
-  }
-}
-
-fn centered(points: [Point]) -> List<Point> {
-  mean = average(points)
-  points.map(it => Point { ..it, time: it.time - mean.time, cents: it.cents - mean.cents })
-}
-
-// Two intervals of a chord share a voice, and so its error. They aren't separate evidence.
-fn one_for_each_chord(take points: List<Point>) -> List<Point> {
-  points.sort_by(point => (point.place.recording, point.place.chord))
-  points.chunks_by(point => point.place).map(average)
-}
-
-// The standard error of the slope. The usual estimate supposes that all chords are sung equally
-// loosely, and so makes too much of a shaky opening. Leaving out each chord in turn (the jackknife)
-// doesn't, but is rougher. This takes the larger of the two.
-fn slope_error(points: [Point], slope: F64, freedom: Int) -> F64 {
-  time_squares = points.sum(point => point.time.powi(2))
-  var usual = 0.0, jackknife = 0.0
-  for point in points {
-    residual = point.cents - slope * point.time
-    usual += residual.powi(2) / F64(freedom) / time_squares
-    jackknife += (point.time * residual / (time_squares - point.time.powi(2))).powi(2)
-  }
-
-  max(usual, jackknife).sqrt()
-}
-
-// The chance that Student's t is further from 0 than this, on either side. It's read from the
-// normal curve at an equivalent distance, which errs a little toward caution.
-fn chance_beyond(t: F64, freedom: Int) -> F64 {
-  log = Libm.log2([1.0 + t.powi(2) / F64(freedom)])[0] * pitch.ln_2
-  Libm.erfc([((F64(freedom) - 0.5) * log / 2.0).sqrt()])[0]
+fn is_clear(line: Line, max_chance: F64) -> Bool {
+  line.interval_slope.abs() >= min_change_cents and line.chance() < max_chance
 }

@@ -1,6 +1,7 @@
 import random { Rng }
 import server/scenarios { CommandResult, run_command }
 import ./harness { sample, section, with_files }
+import ./intervals { Place }
 import ./synthetic { chord_table, equal_step, recording_of }
 
 // The change in the bass-top fifth, if the top voice is bent by some cents at each position.
@@ -222,11 +223,6 @@ test "a steady interval is taken for a trend less than once in 1,000 times" {
 test "a change of 30 cents in 60 chords is found at least nine times in ten" {
   changes = List.filled_by(200, seed => change_with(seed, 60, 8.0, position => 30.0 * position))
   expect changes.count(change => change is not none) >= 180
-}
-
-test "the chance agrees with a printed table of Student's t, and doesn't fall short of it" {
-  (t, freedom) = each((4.3178, 12), (-4.1405, 14), (3.6460, 30), (3.3735, 120))
-  expect 0.000999 < chance_beyond(t, freedom) < 0.00103
 }
 
 test "an interval that changes during the performance is marked as not stable" with scenarios {
