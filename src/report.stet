@@ -77,7 +77,7 @@ pub fn unstable_habits_text(found: Findings) -> Text {
   for at, habit in found.tuning.habits {
     change = trend.change_in(habit.members) else continue
     verb = if change.cents > 0.0 { "widens" } else { "narrows" }
-    subject = part_text(change.within, found.sung.recordings)
+    subject = subject_text(change.subject, found.sung.recordings)
     text.add("Habit {at + 1} isn't stable: {subject} {verb} ")
     text.add("by about {change.cents.abs().to_fixed(0)} cents as a performance goes on.\n")
   }
@@ -85,10 +85,12 @@ pub fn unstable_habits_text(found: Findings) -> Text {
   text
 }
 
-fn part_text(within: trend.Part, recordings: [Recording]) -> Text {
-  pair = within.pair else return "it"
-  at = within.recording else return pair.title
-  "{pair.title} in {printf.replace_control_chars(recordings[at].title())}"
+fn subject_text(subject: trend.Subject, recordings: [Recording]) -> Text {
+  match subject {
+    :habit => "it"
+    :pair(pair) => pair.title
+    :song(pair, at) => "{pair.title} in {printf.replace_control_chars(recordings[at].title())}"
+  }
 }
 
 fn examples_section(found: Findings) -> Text {

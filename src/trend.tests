@@ -102,7 +102,7 @@ test "a change is the straight line's, from first to last, wherever the interval
   if cents.abs() < 10.0 {
     expect found is none
   } else {
-    expect found is some(change) and change.within == Part {} and change.cents.is_near(cents, 0.01)
+    expect found is some(change) and change.subject == :habit and change.cents.is_near(cents, 0.01)
   }
 }
 
@@ -120,8 +120,8 @@ fn drawn_thirds(songs: Int, pairs: Int, edit rng: Rng, cents: fn(Part) -> F64) -
   members
 }
 
-fn is_change(found: Change?, within: Part, cents: F64) -> Bool {
-  found is some(change) and change.within == within and change.cents.is_near(cents, 9.0)
+fn is_change(found: Change?, subject: Subject, cents: F64) -> Bool {
+  found is some(change) and change.subject == subject and change.cents.is_near(cents, 9.0)
 }
 
 test "a change is put down to just the song or the voices that make it, at its own size" {
@@ -129,29 +129,22 @@ test "a change is put down to just the song or the voices that make it, at its o
   songs = rng.between(2, 6)
   pairs = rng.between(1, 3)
   cents = (25.0 + 50.0 * rng.float()) * if rng.chance(0.5) { 1.0 } else { -1.0 }
-  one = Part { pair: Pair.all[rng.below(pairs)], recording: rng.below(songs) }
+  pair = Pair.all[rng.below(pairs)]
+  recording = rng.below(songs)
+  one = Part { pair, recording }
 
   in_one = drawn_thirds(songs, pairs, edit rng, part => if part == one { cents } else { 0.0 })
-  expect is_change(change_in(in_one), one, cents)
+  expect is_change(change_in(in_one), :song(pair, recording), cents)
 
-  in_song = drawn_thirds(songs, pairs, edit rng, it => if it.recording == one.recording {
-    cents
-  } else {
-    0.0
-  })
-
+  in_song =
+    drawn_thirds(songs, pairs, edit rng, it => if it.recording == recording { cents } else { 0.0 })
   found = change_in(in_song)
-  expect found?.within.pair is some(pair) and is_change(found, Part { ..one, pair }, cents)
+  expect Pair.all.any(named => is_change(found, :song(named, recording), cents))
 
-  in_pair =
-    drawn_thirds(songs, pairs, edit rng, it => if it.pair == one.pair { cents } else { 0.0 })
-  expect is_change(
-    change_in(in_pair),
-    if pairs > 1 { Part { pair: one.pair } } else { Part {} },
-    cents,
-  )
+  in_pair = drawn_thirds(songs, pairs, edit rng, it => if it.pair == pair { cents } else { 0.0 })
+  expect is_change(change_in(in_pair), if pairs > 1 { :pair(pair) } else { :habit }, cents)
 
-  expect is_change(change_in(drawn_thirds(songs, pairs, edit rng, _ => cents)), Part {}, cents)
+  expect is_change(change_in(drawn_thirds(songs, pairs, edit rng, _ => cents)), :habit, cents)
 }
 
 test "a slight change that all the songs share is seldom put down to one" {
@@ -166,7 +159,7 @@ test "a slight change that all the songs share is seldom put down to one" {
 
     change = change_in(members) else continue
     marked += 1
-    if change.within != (Part {}) { named += 1 }
+    if change.subject != :habit { named += 1 }
   }
 
   expect marked >= 250 and 20 * named <= marked
