@@ -294,7 +294,7 @@ The tests use made-up singing whose true tuning is known, and no real recordings
 - test/hard_songs.py runs songs on which the statistics once went wrong.
 - src/main.tests and test/known_tuning.py read the printed report and list back, and check them
   against each other and against plain arithmetic.
-- src/peaks.tests draws humps with no valley, close habits, and scales with a habit added.
+- src/clustering.tests draws humps with no valley, close habits, and scales with a habit added.
 - src/drift.tests tries slides and jumps, an uneven scale, duets, solos and rests of up to 400 rows,
   notes off by 20 cents, and aimless singing.
 - src/report.tests checks the line of large moves in songs that move and rest at random.

@@ -1,6 +1,6 @@
 // Gathers the intervals into clusters, and decides which clusters count as habits.
 import ./intervals { Interval, Pair }
-import ./peaks
+import ./clustering
 import ./pitch { Millicents }
 
 pub type Cluster { pub readonly members: List<Interval>, pub readonly center: Millicents }
@@ -96,7 +96,7 @@ pub fn Tuning.find(sung: [Interval], min_examples: Int, max_spread: F64) -> Tuni
     times_listed(result, interval) == sung.count(it => it == interval)
   }
 
-  labels = peaks.label(sung.map(interval => interval.size), max_spread)
+  labels = clustering.label(sung.map(interval => interval.size), max_spread)
   Tuning.from_labels(sung, labels, min_examples)
 }
 
