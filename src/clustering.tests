@@ -1,6 +1,7 @@
 import random
 import server/scenarios { CommandResult, run_command }
 import ./harness { sample, with_files }
+import ./mixture { Bell }
 import ./synthetic { Source, chord_table, equal_step, source }
 
 // Each bell is a center, a spread and a share. A stray's label is -1.
@@ -10,7 +11,7 @@ fn labels_under(bells: [(F64, F64, F64)], points: [F64]) -> List<Int> {
     range: 1200.0,
   }
 
-  label_points(fitted, peaks_of(fitted, 50.0), points).map(number => Int(number else -1))
+  label_points(fitted, peaks_in_curve(fitted, 50.0), points).map(number => Int(number else -1))
 }
 
 fn peaks_among(sizes: [Int]) -> Int { Set.of(label(sizes, 50.0).filter_map(number => number)).size }
