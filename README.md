@@ -297,7 +297,7 @@ The tests use made-up singing whose true tuning is known, and no real recordings
 - src/clustering.tests draws humps with no valley, close habits, and scales with a habit added.
 - src/drift.tests tries slides and jumps, an uneven scale, duets, solos and rests of up to 400 rows,
   notes off by 20 cents, and aimless singing.
-- src/report.tests checks the line of large moves in songs that move and rest at random.
+- src/drift_section.tests checks the line of large moves in songs that move and rest at random.
 - src/trend.tests counts false marks of "not stable" in 40,000 recordings of each of eight kinds,
   and checks the size of drawn changes, and which song and voices they're put down to.
 - test/false_alarms.py counts the built program's false marks and false habits.

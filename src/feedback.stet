@@ -1,11 +1,12 @@
 // Writes the comparison of rehearsals with the old recordings, which replaces the report.
 import unicode
 import ./comparison { Attempt, Comparison }
+import ./drift_section
 import ./intervals { Pair }
 import ./pitch
-import ./report { cents_text, counted }
 import ./standard { Target, Verdict }
 import ./tuning { Assignment, chords_in }
+import ./wording { cents_text, counted }
 
 pub fn write(compared: Comparison) -> Text {
   // A row is about a habit with enough examples, and has just that pair's attempts at its target.
@@ -21,7 +22,7 @@ pub fn write(compared: Comparison) -> Text {
     summary(compared),
     habits_section(compared),
     notes_section(compared),
-    report.drift_section(compared.rehearsals),
+    drift_section.write(compared.rehearsals),
     unmatched_section(compared),
   ]
 
@@ -57,7 +58,7 @@ fn habits_section(compared: Comparison) -> Text {
   heading: List<Text> = ["", "voices", "target", "sung", "narrow", "in tune", "wide"]
   "AGAINST THE HABITS\n"
     + unicode.format_table([heading] + rows, [:left, :left, :right, :right, :right, :right, :right])
-    + report.unstable_habits_text(compared.archive)
+    + wording.unstable_habits_text(compared.archive)
 }
 
 // The average alone could mislead, since narrow and wide intervals cancel out in it.
@@ -85,7 +86,7 @@ fn notes_section(compared: Comparison) -> Text {
     sung = compared.rehearsals.chord_at(note.place).note(note.correction.voice)
       else panic("a voice that's named was singing")
     rows.push([
-      report.place_text(compared.rehearsals, note.place),
+      wording.place_text(compared.rehearsals, note.place),
       note.correction.voice.name,
       "{if cents > 0.0 { "+" } else { "" }}{cents.to_fixed(1)}",
       sung.hertz.to_fixed(2),
@@ -98,7 +99,7 @@ fn notes_section(compared: Comparison) -> Text {
 }
 
 fn unmatched_section(compared: Comparison) -> Text {
-  rows = compared.unmatched().map(interval => report.interval_cells(compared.rehearsals, interval))
+  rows = compared.unmatched().map(interval => wording.interval_row(compared.rehearsals, interval))
   if rows.is_empty() { return "" }
-  "UNMATCHED INTERVALS\n{report.interval_table(rows)}"
+  "UNMATCHED INTERVALS\n{wording.interval_table(rows)}"
 }

@@ -85,11 +85,11 @@ fn cells_of(found: Findings, entry: Entry) -> List<Text> {
   claim result.size == 7 and result[4] == pitch.in_cents(entry.interval.size).to_fixed(3)
   claim result[6] == entry.assignment.title()
 
-  interval_cells(found.sung, entry.interval) + [entry.assignment.title()]
+  leading_cells(found.sung, entry.interval) + [entry.assignment.title()]
 }
 
 // The columns that both lists begin with.
-fn interval_cells(sung: Performances, interval: Interval) -> List<Text> {
+fn leading_cells(sung: Performances, interval: Interval) -> List<Text> {
   claim result.size == 6 and result[4] == pitch.in_cents(interval.size).to_fixed(3)
 
   chord = sung.chord_at(interval.place)
@@ -131,7 +131,7 @@ fn attempt_cells(rehearsals: Performances, attempt: Attempt) -> List<Text> {
     result[6] == "" and result[7] == "" and result[8] == "unmatched"
   }
 
-  cells = interval_cells(rehearsals, attempt.interval)
+  cells = leading_cells(rehearsals, attempt.interval)
   judgment = attempt.judgment else return cells + ["", "", "unmatched"]
   cells + [
     Assignment.habit(judgment.target.habit).title(),

@@ -1,19 +1,14 @@
 // Writes the report for the director.
-import printf
-import unicode { Align }
-import ./drift { Passage }
+import unicode
+import ./drift_section
+import ./example_chords
 import ./findings { Findings }
 import ./intervals { Interval, Pair, Place }
-import ./moves
 import ./performances { Performances }
-import ./pitch { Millicents }
-import ./recording { Chord, Recording }
-import ./rehearsal
-import ./trend
+import ./pitch
+import ./recording { Chord }
 import ./tuning { Assignment, Cluster, Tuning, chords_in }
-
-// How many of a recording's passages are shown, so that its drift fits on one line.
-const passages_shown = 10
+import ./wording { cents_text, counted, has_rows, interval_row, interval_table }
 
 pub fn write(found: Findings) -> Text {
   // Wherever a cluster is shown, it has its own name, and one that's called a habit has enough
@@ -32,9 +27,9 @@ pub fn write(found: Findings) -> Text {
 
   sections = [
     summary(found.sung, found.tuning),
-    habits_section(found.tuning) + unstable_habits_text(found),
+    habits_section(found.tuning) + wording.unstable_habits_text(found),
     examples_section(found),
-    drift_section(found.sung),
+    drift_section.write(found.sung),
     rare_section(found.tuning),
     unassigned_section(found),
   ]
@@ -72,34 +67,13 @@ fn habits_section(found: Tuning) -> Text {
   "TUNING HABITS\n{cluster_table(habit_rows(found))}"
 }
 
-pub fn unstable_habits_text(found: Findings) -> Text {
-  var text = ""
-  for at, habit in found.tuning.habits {
-    change = trend.change_in(habit.members) else continue
-    verb = if change.cents > 0.0 { "widens" } else { "narrows" }
-    subject = subject_text(change.subject, found.sung.recordings)
-    text.add("Habit {at + 1} isn't stable: {subject} {verb} ")
-    text.add("by about {change.cents.abs().to_fixed(0)} cents as a performance goes on.\n")
-  }
-
-  text
-}
-
-fn subject_text(subject: trend.Subject, recordings: [Recording]) -> Text {
-  match subject {
-    :habit => "it"
-    :pair(pair) => pair.title
-    :song(pair, at) => "{pair.title} in {printf.replace_control_chars(recordings[at].title())}"
-  }
-}
-
 fn examples_section(found: Findings) -> Text {
   if found.tuning.habits.is_empty() { return "" }
 
-  models = rehearsal.model_chords(found.tuning)
+  models = example_chords.model_chords(found.tuning)
   var rows: List<List<Text>> = [["", "chord", "voices", "cents", "as sung", "without drift"]]
   for number, habit in found.tuning.habits {
-    for at, example in rehearsal.examples(habit, models) {
+    for at, example in example_chords.choose(habit, models) {
       rows.push(example_row(found, number, is_first: at == 0, example))
     }
   }
@@ -110,7 +84,7 @@ fn examples_section(found: Findings) -> Text {
 
 fn example_row(found: Findings, habit: Size, is_first: Bool, example: Interval) -> List<Text> {
   title: Text = if is_first { Assignment.habit(habit).title() } else { "" }
-  [title] + interval_cells(found.sung, example) + frequency_cells(found.sung, example.place)
+  [title] + interval_row(found.sung, example) + frequency_cells(found.sung, example.place)
 }
 
 // A chord as it was sung, and moved back to the pitch at which its performance began.
@@ -124,54 +98,6 @@ fn frequencies_text(chord: Chord, cents_up: Int) -> Text {
   chord.notes
     .map(note => note.map(it => pitch.transposed(it.hertz, cents_up).to_fixed(2)) else "-")
     .join(" ")
-}
-
-pub fn drift_section(sung: Performances) -> Text {
-  var text = "SHARED DRIFT (cents from the opening pitch; minus is flat)\n"
-  for at, recording in sung.recordings { text.add(drift_text(recording, sung.drifts[at])) }
-  text
-}
-
-fn drift_text(recording: Recording, passages: [Passage]) -> Text {
-  name = printf.replace_control_chars(recording.title())
-  known = passages.filter_map(passage => {
-    passage.drift.map(cents => (recording.chords[passage.start].line, cents))
-  })
-
-  // The opening passage alone says nothing, since it's what the others are measured from.
-  if known.size < 2 { return "{name}: unknown, since too few notes come back.\n" }
-
-  var lines: List<Text> = ["  from line"], drifts: List<Text> = ["  drift"]
-  shown = min(known.size, passages_shown)
-  for column in 0..shown {
-    (line, cents) = known[column * (known.size - 1) / (shown - 1)]
-    lines.push("{line}")
-    drifts.push(signed(cents))
-  }
-
-  (last_line, last_drift) = known[known.size - 1]
-  table_text = unicode.format_table([lines, drifts], [Align.left] + List.filled(shown, Align.right))
-  "{name}: {signed(last_drift)} by line {last_line}. "
-    + "Known in {known.size} of {passages.size} passages.{unknown_ending(recording, passages)}\n"
-    + table_text
-    + large_moves_text(recording, passages)
-}
-
-fn large_moves_text(recording: Recording, passages: [Passage]) -> Text {
-  large = moves.find_large(passages).map(move => {
-    "{signed(move.cents)} at line {recording.chords[passages[move.passage].start].line}"
-  })
-
-  if large.is_empty() { return "" }
-  "  Large moves: {large.join(", ")}. "
-    + "If the choir changed key, the drift may be wrong from there on.\n"
-}
-
-// Without this, the last drift that's known could be taken for where the performance ended.
-fn unknown_ending(recording: Recording, passages: [Passage]) -> Text {
-  last_known = passages.find_last_where(passage => passage.drift is not none) else return ""
-  next = passages.get(last_known + 1) else return ""
-  " Unknown from line {recording.chords[next.start].line} on."
 }
 
 fn rare_section(found: Tuning) -> Text {
@@ -214,11 +140,6 @@ fn cluster_row(name: Assignment, cluster: Cluster) -> List<Text> {
   })
 }
 
-// Under its heading, a table has just these rows.
-spec fn has_rows(shown: [List<Text>], rows: [List<Text>]) -> Bool {
-  shown.size == 1 + rows.size and every at, row in rows { shown[1 + at] == row }
-}
-
 fn cluster_table(rows: [List<Text>]) -> Text {
   claim any unicode.format_table(shown) returned text { result == text and has_rows(shown, rows) }
 
@@ -237,37 +158,7 @@ fn unassigned_section(found: Findings) -> Text {
 
 fn unassigned_rows(found: Findings) -> List<List<Text>> {
   claim result.size == found.tuning.unassigned.size
-  claim every at, stray in found.tuning.unassigned {
-    result[at] == interval_cells(found.sung, stray)
-  }
+  claim every at, stray in found.tuning.unassigned { result[at] == interval_row(found.sung, stray) }
 
-  found.tuning.unassigned.map(interval => interval_cells(found.sung, interval))
+  found.tuning.unassigned.map(interval => interval_row(found.sung, interval))
 }
-
-pub fn interval_table(rows: [List<Text>]) -> Text {
-  claim any unicode.format_table(shown) returned text { result == text and has_rows(shown, rows) }
-
-  heading: List<Text> = ["chord", "voices", "cents"]
-  unicode.format_table([heading] + rows, [:left, :left, :right])
-}
-
-pub fn interval_cells(sung: Performances, interval: Interval) -> List<Text> {
-  claim result.size == 3 and result[2] == pitch.in_cents(interval.size).to_fixed(1)
-
-  [place_text(sung, interval.place), interval.pair.title, cents_text(interval.size)]
-}
-
-// A chord's file and line, and its label if it has one.
-pub fn place_text(sung: Performances, place: Place) -> Text {
-  chord = sung.chord_at(place)
-  line = "{sung.recordings[place.recording].name}:{chord.line}"
-  if chord.label.is_empty() { line } else { "{line} ({chord.label})" }
-}
-
-pub fn cents_text(size: Millicents) -> Text { pitch.in_cents(size).to_fixed(1) }
-
-fn signed(cents: Int) -> Text {
-  if cents > 0 { "+{cents}" } else { "{cents}" }
-}
-
-pub fn counted(count: Int, noun: Str) -> Text { count.with_noun(noun, "{noun}s") }

@@ -1,5 +1,7 @@
 import random
+import ./findings { Findings }
 import ./harness { section }
+import ./report
 import ./synthetic { equal_step, verse }
 
 // A choir with steps of 171 cents, which drops by 120 at line 34.
@@ -11,7 +13,7 @@ fn findings_in(song: Str) -> Findings { Findings.of([Recording.parse("s.csv", 0,
 
 // The lines under the report's heading for drift.
 fn drift_lines(found: Findings) -> List<Text> {
-  section(write(found), "SHARED DRIFT").lines()[1..].map(line => "{line}")
+  section(report.write(found), "SHARED DRIFT").lines()[1..].map(line => "{line}")
 }
 
 test "a drop that's taken for a rise keeps its figures, and has a warning" {

@@ -17,7 +17,7 @@ pub fn model_chords(found: Tuning) -> Set<Place> {
 
 // Among a habit's typical intervals, it prefers those in model chords, so that rehearsing one habit
 // doesn't teach a slip in another voice. After that, the closest to the habit's center come first.
-pub fn examples(habit: Cluster, models: Set<Place>) -> List<Interval> {
+pub fn choose(habit: Cluster, models: Set<Place>) -> List<Interval> {
   claim 1 <= result.size <= examples_per_habit
   claim every example in result { habit.members.has(example) }
   claim every i in 0..result.size {

@@ -4,7 +4,7 @@ import ./synthetic { recording_of }
 fn chords_chosen(rows: [Text], min_examples: Int = 4) -> List<Int> {
   song = recording_of("bass,middle,top\n{rows.join("\n")}")
   found = Tuning.find(intervals.find_all([song]), min_examples, 50.0)
-  examples(found.habits[0], model_chords(found)).map(example => Int(example.place.chord))
+  choose(found.habits[0], model_chords(found)).map(example => Int(example.place.chord))
 }
 
 test "the intervals closest to the center come first" {
