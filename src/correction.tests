@@ -11,9 +11,12 @@ fn standard_from(rows: Str, tolerance: Tolerance) -> Standard {
   Standard.of(Tuning.find(sung, 8, 50.0), tolerance)
 }
 
-// The voices' pitches are in cents.
+// The voices' pitches are in cents above a note that's near the lowest.
 fn advice_by(taught: Standard, pitches: [Int?]) -> Text {
-  notes = pitches.map(it => it.map(cents => Note { hertz: 200.0, pitch: cents * pitch.cent }))
+  notes = pitches.map(it => {
+    it.map(cents => Note { hertz: 200.0, pitch: (5200 + cents) * pitch.cent })
+  })
+
   chord = Chord { line: 2, label: "", notes: [notes[0], notes[1], notes[2]] }
   find(chord, taught).map(it => "{it.voice.name} {it.cents()}") else "nobody"
 }

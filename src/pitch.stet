@@ -12,8 +12,8 @@ pub const cent: Millicents = 1000
 const cents_per_octave = 1200.0
 pub const ln_2 = 0.6931471805599453
 
-// A distance above 1 Hz. Every positive F64 is within 1,075 octaves of that, so all of them fit.
-pub type Pitch = Millicents where -1_300_000_000 <= it <= 1_300_000_000
+// A distance above 1 Hz. 20 hertz is 5,186 cents above that, and 5,000 hertz is 14,745.
+pub type Pitch = Millicents where 5_000_000 <= it <= 15_000_000
 
 pub fn pitches_of(frequencies: [Hertz]) -> List<Pitch> {
   claim result.size == frequencies.size
@@ -21,7 +21,7 @@ pub fn pitches_of(frequencies: [Hertz]) -> List<Pitch> {
   Libm.log2(frequencies.map(hertz => F64(hertz))).map(octaves => {
     millicents = (octaves * cents_per_octave * F64(cent)).round().to_int()
       else panic("the logarithm of a frequency is finite")
-    Pitch.of(millicents) else panic("a frequency is within 1,075 octaves of 1 Hz")
+    Pitch.of(millicents) else panic("a frequency is from 20 to 5,000 hertz")
   })
 }
 
