@@ -235,6 +235,12 @@ taken for another performance, and its examples count again. A song that's given
 if it's a whole file or one whole piece in one place, and starts and ends with a piece in the other.
 So a song on two tapes that each mark a different change of key in it counts twice.
 
+A tune that keeps falling to new notes may get no drift, however often it's repeated. A pitch
+tracker's octave errors can show as habits, and so can a habit's stray notes. Close neighbors can
+hide a loosely sung habit. `--compare` takes one file each time, so `--compare today/*.csv` makes
+all but the first old recordings. `NA` or `-` in the `piece` column is a name, and a heading with a
+non-breaking space after it isn't recognized.
+
 Each row counts as fresh evidence, so don't give it every frame of a held chord. Measurements in
 steps much coarser than 10 cents can show up as clusters of their own.
 
